@@ -1,0 +1,43 @@
+// The issues of an appeal, nested under headings.
+import ./views { Side }
+
+// How many of a heading's parts the appellant has to win.
+pub type Rule = all | any | at_least(Int)
+
+// An issue that has parts is a heading. One that has none is a point, and judges vote only on
+// those.
+pub data Issue { id: Int, title: Text, rule: Rule = :all, parts: List<Issue> = [] }
+
+pub fn Issue.is_point(self) -> Bool { @parts.is_empty() }
+
+// How many of a heading's parts a side has to win. The respondent needs enough to put the
+// appellant's number out of reach. Deleting parts can leave a number too high, and it then means
+// all.
+pub fn Issue.parts_needed(self, side: Side) -> Int {
+  require not @is_point()
+  claim 1 <= result <= @parts.size
+  claim if @rule == :all {
+    result == if side == :yes { @parts.size } else { 1 }
+  }
+
+  claim if @rule == :any {
+    result == if side == :yes { 1 } else { @parts.size }
+  }
+
+  claim if @rule is :at_least(number) and 1 <= number <= @parts.size {
+    result == if side == :yes { number } else { @parts.size - number + 1 }
+  }
+
+  to_succeed = match @rule {
+    :all => @parts.size
+    :any => 1
+    :at_least(number) => number.clamp(1, @parts.size)
+  }
+
+  if side == :yes { to_succeed } else { @parts.size - to_succeed + 1 }
+}
+
+// The ids of the points at or under this issue, in reading order.
+pub fn Issue.points(self) -> List<Int> {
+  if @is_point() { [@id] } else { @parts.flat_map(part => part.points()) }
+}

@@ -1,0 +1,18 @@
+// The recorded views, which are all that either count has to go on.
+
+// Every issue is worded as the appellant would put it, so `yes` is always the appellant's side.
+pub type Side = yes | no
+
+pub fn Side.opposite(self) -> Side {
+  if self == :yes { :no } else { :yes }
+}
+
+// One judge and one point, by their ids.
+pub data Cell { judge: Int, point: Int }
+
+// A judge who is undecided on a point has no entry for it, so there's nothing to count by mistake.
+pub type Views = Map<Cell, Side>
+
+pub fn holds(views: Views, judge: Int, point: Int, side: Side) -> Bool {
+  views.get(Cell { judge, point }) == side
+}
