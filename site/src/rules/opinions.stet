@@ -1,0 +1,75 @@
+// The opinions that a bench would hand down: who shares which line of reasoning.
+import ./outline { Issue }
+import ./reasoning { decides, grounds_among, holds_all }
+import ./tally { majority, winner }
+import ./views { Side, Views, holds }
+
+// The grounds are points, and the judges are all those who hold every one of them for this side.
+pub data Opinion { side: Side, grounds: List<Int>, judges: List<Int> }
+
+pub type Standing = majority | plurality | concurrence | dissent | separate
+
+// The widest opinions come first. One is left out if it adds no judge, unless it has a majority and
+// adds a ground, as an alternative holding does.
+pub fn opinions(outline: Issue, judges: [Int], views: Views) -> List<Opinion> {
+  var drafts = Side.all.flat_map(
+    side => shared_grounds(outline, side, judges, views)
+      .map(grounds => opinion_on(grounds, side, judges, views))
+  )
+  drafts.sort_by(draft => (-draft.judges.size, draft.judges[..]))
+
+  var filed = List<Opinion>()
+  for draft in drafts {
+    adds_a_judge = draft.judges.any(judge => not filed.any(other => other.judges.has(judge)))
+    adds_a_ground = draft.grounds.any(point => not filed.any(other => other.grounds.has(point)))
+    if adds_a_judge or (adds_a_ground and draft.judges.size >= majority(judges.size)) {
+      filed.push(draft)
+    }
+  }
+
+  filed
+}
+
+fn opinion_on(grounds: [Int], side: Side, judges: [Int], views: Views) -> Opinion {
+  Opinion { side, grounds, judges: judges.filter(judge => holds_all(views, judge, grounds, side)) }
+}
+
+// For each group of judges, the grounds that they have in common, if those decide the appeal.
+fn shared_grounds(outline: Issue, side: Side, judges: [Int], views: Views) -> List<List<Int>> {
+  var found = Set<List<Int>>()
+  for judge in judges {
+    for candidate in found.keys() + [outline.points()] {
+      held = candidate.filter(point => holds(views, judge, point, side))
+      if decides(held, outline, side) { found.add(grounds_among(held, outline, side)) }
+    }
+  }
+
+  found.keys()
+}
+
+// The reasoning that the issue-by-issue count pieces together, where each ground has a majority of
+// its own. Its judges are those who hold all of it, and there may be none.
+pub fn pieced_together(outline: Issue, judges: [Int], views: Views) -> Opinion? {
+  side = try winner(:by_issue, outline, judges, views)
+  carried = outline.points().filter(
+    point => judges.count(judge => holds(views, judge, point, side)) >= majority(judges.size)
+  )
+  opinion_on(grounds_among(carried, outline, side), side, judges, views)
+}
+
+// What a law report would call an opinion. As in a real court, that goes by the judge-by-judge
+// result.
+pub fn Opinion.standing(
+  self,
+  all: [Opinion],
+  result_by_judge: Side?,
+  bench_size: Size,
+) -> Standing {
+  claim (result == :majority) == (2 * @judges.size > bench_size)
+
+  if @judges.size >= majority(bench_size) { return :majority }
+  winning_side = result_by_judge else return :separate
+  if @side != winning_side { return :dissent }
+  as_wide = all.count(other => other.side == @side and other.judges.size >= @judges.size)
+  if as_wide == 1 { :plurality } else { :concurrence }
+}
