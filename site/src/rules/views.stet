@@ -16,3 +16,11 @@ pub type Views = Map<Cell, Side>
 pub fn holds(views: Views, judge: Int, point: Int, side: Side) -> Bool {
   views.get(Cell { judge, point }) == side
 }
+
+// Sets one view, where none means undecided.
+pub fn record(edit views: Views, cell: Cell, side: Side?) {
+  claim views.get(cell) == side
+  claim every other: Cell { other == cell or views.get(other) == (old views).get(other) }
+
+  if side is some(chosen) { views[cell] = chosen } else { _ = views.swap_remove(cell) }
+}

@@ -1,0 +1,90 @@
+// Changing views until the two counts name different winners.
+//
+// In a split, a side wins every point of some line of reasoning, yet a majority of the judges
+// reject that line, each at one point or another. A point can only spare a minority, so the line
+// has to be long enough to spread those judges over.
+import ./outline { Issue }
+import ./reversal { fewest_changes, with_changes }
+import ./tally { Method, is_split, majority }
+import ./views { Cell, Side, Views, holds, record }
+
+// Whether any views at all could split this bench over this outline.
+pub fn can_split(outline: Issue, bench_size: Size) -> Bool {
+  Side.all.any(side => has_room(longest_line(outline, side), bench_size))
+}
+
+// Views that split the counts and are close to the present ones, though not always the closest.
+pub fn find_split(outline: Issue, judges: [Int], views: Views) -> Views? {
+  require not judges.is_empty()
+  claim if result is some(found) { is_split(outline, judges, found) }
+
+  var candidates = List<Views>()
+  for side in Side.all {
+    // Reversing one count is often all that it takes.
+    for method in Method.all {
+      candidates.push(
+        with_changes(views, fewest_changes(method, outline, side, judges, views), side)
+      )
+    }
+
+    if staged_split(outline, side, judges, views) is some(staged) {
+      candidates.push(without_needless_changes(staged, outline, judges, views))
+    }
+  }
+
+  splits = candidates.filter(candidate => is_split(outline, judges, candidate))
+  splits.min_by(split => changed_cells(views, split).size)
+}
+
+// The views that `after` records differently from `before`.
+pub fn changed_cells(before: Views, after: Views) -> List<Cell> {
+  after.keys().filter(cell => after.get(cell) != before.get(cell))
+}
+
+// The most points that a side can need all at once, so that losing any one of them loses the issue.
+fn longest_line(issue: Issue, side: Side) -> List<Int> {
+  if issue.is_point() { return [issue.id] }
+  lines = issue.parts.map(part => longest_line(part, side)).sorted_by(line => -line.size)
+  lines[..issue.parts_needed(side)].flatten()
+}
+
+fn spare_votes(bench_size: Size) -> Int { bench_size - majority(bench_size) }
+
+fn has_room(line: [Int], bench_size: Size) -> Bool {
+  line.size * spare_votes(bench_size) >= majority(bench_size)
+}
+
+// Gives `side` the issue-by-issue count along its longest line, and has a majority of the judges
+// each reject one point of that line and everything outside it.
+fn staged_split(outline: Issue, side: Side, judges: [Int], views: Views) -> Views? {
+  line = longest_line(outline, side)
+  if not has_room(line, judges.size) { return none }
+
+  other = side.opposite()
+  var staged =
+    with_changes(views, judges.flat_map(judge => line.map(point => Cell { judge, point })), side)
+  readiest =
+    judges.sorted_by(judge => fewest_changes(:by_issue, outline, other, [judge], views).size)
+  for judge in readiest[..majority(judges.size)] {
+    open = line.filter(
+      point => judges.count(each => holds(staged, each, point, other)) < spare_votes(judges.size)
+    )
+    rejected = open.first_where(point => holds(views, judge, point, other)) else open[0]
+    for point in outline.points() {
+      if point == rejected or not line.has(point) { staged[Cell { judge, point }] = other }
+    }
+  }
+
+  staged
+}
+
+// Puts back each of the original views that the split can do without.
+fn without_needless_changes(split: Views, outline: Issue, judges: [Int], original: Views) -> Views {
+  var kept = copy split
+  for cell in changed_cells(original, split) {
+    record(edit kept, cell, original.get(cell))
+    if not is_split(outline, judges, kept) { record(edit kept, cell, split.get(cell)) }
+  }
+
+  kept
+}
