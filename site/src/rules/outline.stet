@@ -41,3 +41,25 @@ pub fn Issue.parts_needed(self, side: Side) -> Int {
 pub fn Issue.points(self) -> List<Int> {
   if @is_point() { [@id] } else { @parts.flat_map(part => part.points()) }
 }
+
+// An issue's place in the outline. The number is like "2.1", and the whole appeal's is empty.
+pub data Line { id: Int, number: Text, depth: Int, title: Text }
+
+// This issue and all those under it, in reading order.
+pub fn Issue.lines(self, number: Str = "", depth: Int = 0) -> List<Line> {
+  var lines: List<Line> = [Line { id: @id, number, depth, title: @title }]
+  for at, part in @parts {
+    lines.append(part.lines(if depth == 0 { "{at + 1}" } else { "{number}.{at + 1}" }, depth + 1))
+  }
+
+  lines
+}
+
+pub fn Issue.find(self, id: Int) -> read Issue? {
+  if @id == id { return self }
+  for part in @parts {
+    if part.find(id) is some(found) { return found }
+  }
+
+  none
+}

@@ -1,0 +1,44 @@
+// A practice appeal: its parties, its outline, its bench, and the one set of views that both counts
+// read.
+import ./outline { Issue }
+import ./tally { Method }
+import ./views { Side, Views }
+
+// Finding the opinions looks at every group of judges, which doubles with each seat.
+pub const max_judges = 9
+pub const max_issues = 100
+pub const max_depth = 8
+
+pub data Judge { key id: Int, name: Text }
+
+// Views are filed by id, so a repeated id would have one view counted twice.
+pub type Bench = List<Judge> where is_sound_bench(it), "must be 1 to 9 judges with different ids"
+pub type Outline = Issue where is_sound_outline(it), "must be a small outline with different ids"
+
+fn is_sound_bench(judges: [Judge]) -> Bool {
+  1 <= judges.size <= max_judges and Set.of(judges.map(judge => judge.id)).size == judges.size
+}
+
+fn is_sound_outline(outline: Issue) -> Bool {
+  lines = outline.lines()
+  lines.size <= max_issues
+    and lines.all(line => line.depth <= max_depth)
+    and Set.of(lines.map(line => line.id)).size == lines.size
+}
+
+pub data Appeal {
+  appellant: Text,
+  respondent: Text,
+  facts: Text = "",
+  outline: Outline,
+  bench: Bench,
+  views: Views = Views(),
+}
+
+pub fn Appeal.judges(self) -> List<Int> { @bench.map(judge => judge.id) }
+
+pub fn Appeal.winner(self, method: Method) -> Side? {
+  tally.winner(method, @outline, @judges(), @views)
+}
+
+pub fn Appeal.is_split(self) -> Bool { tally.is_split(@outline, @judges(), @views) }
