@@ -1,0 +1,11 @@
+main {
+  display: grid;
+  grid-template-columns: minmax(0, 1fr);
+  gap: 1.1rem;
+  max-width: 84rem;
+  margin: 0 auto;
+  padding: 1.1rem clamp(0.75rem, 2.5vw, 2rem) 3rem;
+}
+
+h1 { margin: 0; font-size: clamp(1.6rem, 3vw, 2.1rem); font-style: italic; font-weight: 600; overflow-wrap: anywhere; }
+hgroup p { margin: 0.2rem 0 0; color: var(--muted-foreground); white-space: pre-line; overflow-wrap: anywhere; }

@@ -1,0 +1,34 @@
+.tally {
+  width: auto;
+  margin: 0;
+  padding: 0;
+  --row-background: var(--sheet);
+  background: var(--sheet);
+  border: 1px solid var(--rule);
+  border-radius: 12px;
+}
+
+.tally :global(th), .tally :global(td) { height: auto; padding: 0.3rem 0.25rem; border-color: var(--rule); }
+.tally :global(th) { padding-block: 0.6rem; background: var(--sheet); text-align: center; white-space: normal; }
+.tally :global(th:first-child), .tally :global(td:first-child) { width: 100%; padding-inline: 0.9rem 0.5rem; text-align: start; }
+.tally :global(td.judge), .tally :global(td.count) { text-align: center; }
+.tally :global(th:nth-last-child(2)), .tally :global(td:nth-last-child(2)) { padding-inline-start: 0.6rem; border-inline-start: 1px solid var(--rule); }
+.tally :global(th:last-child), .tally :global(td:last-child) { padding-inline-end: 0.6rem; }
+.tally :global(tr:has(.heading)) { --row-background: color-mix(in srgb, var(--rule) 28%, var(--sheet)); }
+.tally :global(tr:has(.whole) td) { padding-block: 0.6rem; border-top: 3px double var(--muted-foreground); }
+
+.issue { display: flex; gap: 0.5rem; align-items: baseline; min-width: 9rem; line-height: 1.3; overflow-wrap: anywhere; }
+.issue-number { flex: none; color: var(--muted-foreground); font-size: 0.8rem; }
+.issue-title { margin-inline-end: 0.25rem; font: 1rem/1.25 var(--font-heading); }
+.heading .issue-title, .whole .issue-title { font-weight: 700; }
+.needs, .splits { display: inline-block; margin-inline-end: 0.2rem; font-size: 0.75rem; white-space: nowrap; }
+.needs { color: var(--muted-foreground); }
+.splits { padding: 0 0.45rem; border-radius: 1rem; background: var(--gold-soft); color: var(--gold); font-weight: 600; }
+
+.finding { display: inline-block; color: var(--tone); font: italic 600 1rem/1.9rem var(--font-heading); }
+
+.result { display: inline-block; min-width: 5.6rem; padding: 0.25rem 0.4rem; border-radius: 6px; color: var(--tone); white-space: nowrap; }
+.result small { color: inherit; font-variant-numeric: tabular-nums; }
+.tally :global(tr:has(.whole)) .result { background: var(--tone); color: var(--sheet); }
+
+.hint { margin: 0.6rem 0.2rem 0; color: var(--muted-foreground); font-size: 0.8rem; }

@@ -1,0 +1,55 @@
+import test_tabs { css, open_tab }
+import ../helpers { rows, view_of }
+
+with test_tabs
+
+test "the table rolls the views down each column and across each row" {
+  tab = open_tab("/")
+  expect tab.texts(css(".tally th"))
+    == ["Issue", "Abara", "Brandt", "Castillo", "Dunne", "Eze", "Judge by judge", "Issue by issue"]
+  expect rows(tab) == [
+    "1 The ferry line owed her a duty of care Yes Yes Yes Yes No Yes 4–1 Yes 4–1",
+    "2 It breached that duty Needs any 1 of 2 Yes Yes No No Yes Yes 3–2 Yes 1 of 2",
+    "2.1 The gangway was too dimly lit Yes Yes No No Yes Yes 3–2 Yes 3–2",
+    "2.2 The crew should have warned of the swell No Yes No No ? No 1–3 No 1–3",
+    "3 The waiver on her ticket is void Needs 2 of 3 Yes Yes Yes No No Yes 3–2 Yes 2 of 3",
+    "3.1 It was buried in fine print Yes Yes Yes No Yes Yes 4–1 Yes 4–1",
+    "3.2 She had no other way to cross Yes No Yes Yes No Yes 3–2 Yes 3–2",
+    "3.3 It offends public policy No Yes ? No No No 1–3 No 1–3",
+    "Okafor is entitled to damages Needs all 3 Counts differ Yes Yes No No No No 2–3 Yes 3 of 3",
+  ]
+}
+
+test "a click moves a view on from yes to no to undecided, and both counts follow" {
+  tab = open_tab("/")
+  tab.click(view_of(1, 4))
+  expect rows(tab)[2] == "2.1 The gangway was too dimly lit No Yes No No Yes No 2–3 No 2–3"
+  expect rows(tab)[8]
+    == "Okafor is entitled to damages Needs all 3 No Yes No No No No 1–4 No 2 of 3"
+  tab.click(view_of(1, 4))
+  expect rows(tab)[2] == "2.1 The gangway was too dimly lit ? Yes No No Yes Open 2–2 Open 2–2"
+  expect rows(tab)[8]
+    == "Okafor is entitled to damages Needs all 3 Open Yes No No No No 1–3 Open 2 of 3"
+  expect tab.name_of(view_of(1, 4)) == "Abara on 2.1 The gangway was too dimly lit: Undecided"
+  tab.click(view_of(1, 4))
+  expect rows(tab)[2] == "2.1 The gangway was too dimly lit Yes Yes No No Yes Yes 3–2 Yes 3–2"
+}
+
+test "a heading is marked when the counts differ on it" {
+  tab = open_tab("/")
+  tab.click(view_of(2, 9))
+  expect rows(tab)[4]
+    == "3 The waiver on her ticket is void Needs 2 of 3 Counts differ Yes No Yes No No No 2–3 Yes 2 of 3"
+}
+
+test "typing fills a column and goes on to the next, and the arrows skip headings" {
+  tab = open_tab("/")
+  tab.focus(view_of(1, 7))
+  for key in ["n", "u", "y", "n"] { tab.press(key) }
+  expect [(1, 7), (1, 8), (1, 9), (2, 2)].flat_map(
+    ((judge, point)) => tab.texts(view_of(judge, point))
+  ) == ["No", "?", "Yes", "No"]
+  expect tab.is_focused(view_of(2, 4))
+  for key in ["up", "up", "right"] { tab.press(key) }
+  expect tab.is_focused(view_of(3, 2))
+}

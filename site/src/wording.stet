@@ -1,0 +1,57 @@
+// How the page names things. Any name may be left blank, so each has something to fall back on.
+import unicode
+import ./rules/appeal { Appeal }
+import ./rules/outline { Issue }
+import ./rules/tally { Method }
+import ./rules/views { Side }
+
+fn or_else(name: Str, fallback: Str) -> Text {
+  trimmed = unicode.trim(name)
+  if trimmed.is_empty() { fallback } else { trimmed }
+}
+
+pub fn party(appeal: Appeal, side: Side) -> Text {
+  match side {
+    :yes => or_else(appeal.appellant, "Appellant")
+    :no => or_else(appeal.respondent, "Respondent")
+  }
+}
+
+pub fn case_name(appeal: Appeal) -> Text { "{party(appeal, :yes)} v. {party(appeal, :no)}" }
+
+pub fn judge_name(appeal: Appeal, id: Int) -> Text {
+  seat = appeal.bench.find_where(judge => judge.id == id) else return "A former judge"
+  or_else(appeal.bench[seat].name, "Judge {seat + 1}")
+}
+
+pub fn issue_title(title: Str) -> Text { or_else(title, "Untitled issue") }
+
+// An issue's number and title, as in "2.1 The gangway was too dimly lit".
+pub fn cited(number: Str, title: Str) -> Text { "{number} {issue_title(title)}".trim() }
+
+pub table method_name(method: Method) -> Str {
+  :by_judge => "Judge by judge"
+  :by_issue => "Issue by issue"
+}
+
+pub fn view_name(view: Side?) -> Str {
+  side = view else return "Undecided"
+  if side == :yes { "Yes" } else { "No" }
+}
+
+// A class for the color of a side, or of neither.
+pub fn tone(view: Side?) -> Literal {
+  side = view else return "for-neither"
+  if side == :yes { "for-yes" } else { "for-no" }
+}
+
+// What a heading asks of the appellant, as in "Needs 2 of 3".
+pub fn requirement(heading: Issue) -> Text {
+  (needed, size) = (heading.parts_needed(:yes), heading.parts.size)
+  if size == 1 { return "Needs its one part" }
+  if needed == size {
+    return if size == 2 { "Needs both" } else { "Needs all {size}" }
+  }
+
+  if needed == 1 { "Needs any 1 of {size}" } else { "Needs {needed} of {size}" }
+}
