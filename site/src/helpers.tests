@@ -4,3 +4,12 @@ import test_tabs { BrowserTab, css }
 pub fn view_of(judge: Int, point: Int) -> Text { css("#view-{judge}-{point}") }
 
 pub fn rows(tab: BrowserTab) -> List<Text> { tab.texts(css(".tally tbody tr")) }
+
+// The result judge by judge, and then issue by issue.
+pub fn winners(tab: BrowserTab) -> List<Text> { tab.texts(css(".winner")) }
+
+// Types these keys into the table, starting from one view.
+pub fn enter_views(tab: BrowserTab, first: Str, keys: Str) {
+  tab.focus(first)
+  for key in keys.chars { tab.press("{key}") }
+}

@@ -55,3 +55,11 @@ pub fn requirement(heading: Issue) -> Text {
 
   if needed == 1 { "Needs any 1 of {size}" } else { "Needs {needed} of {size}" }
 }
+
+pub fn outcome(appeal: Appeal, winner: Side?) -> Text {
+  if winner is some(side) { "{party(appeal, side)} wins" } else { "No winner" }
+}
+
+pub fn leaning(appeal: Appeal, conclusion: Side?) -> Text {
+  if conclusion is some(side) { "for {party(appeal, side)}" } else { "open" }
+}

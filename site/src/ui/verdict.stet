@@ -1,0 +1,103 @@
+// The two results side by side: judges behind their bench, and issues as the pillars of a
+// courthouse.
+import ../desk
+import ../rules/tally { Method }
+import ../rules/views { Side }
+import ../wording
+
+table Accord | headline: Str       | sign: Str {
+  split      | "The counts split"  | "≠"
+  agreed     | "The counts agree"  | "="
+  half_open  | "One count is open" | "?"
+  open       | "No result yet"     | "?"
+}
+
+table accord(by_judge: Side?, by_issue: Side?) -> Accord {
+  none       | none       => :open
+  none       | _          => :half_open
+  _          | none       => :half_open
+  some(:yes) | some(:yes) => :agreed
+  some(:no)  | some(:no)  => :agreed
+  _          | _          => :split
+}
+
+pub view Verdict() {
+  live state = accord(desk.appeal.winner(:by_judge), desk.appeal.winner(:by_issue))
+
+  <section class="verdict sheet" aria-label="Result">
+    <Result method={:by_judge} detail={judges_detail()}><Bench/></Result>
+    <div class="accord accord-{@state.name}">
+      <span class="sign" aria-hidden="true">{@state.sign}</span>
+      <h2 aria-live="polite">{@state.headline}</h2>
+    </div>
+    <Result method={:by_issue} detail={issues_detail()}><Courthouse/></Result>
+  </section>
+}
+
+view Result(method: Method, detail: Str, children: view()) {
+  live winner = desk.appeal.winner(method)
+
+  <div id="result-{method.name}" class="result {wording.tone(@winner)}">
+    <div class="picture">children()</div>
+    <div class="words">
+      <h3 class="eyebrow">{wording.method_name(method)}</h3>
+      <p class="winner" aria-live="polite">{wording.outcome(desk.appeal, @winner)}</p>
+      <p class="detail">{detail}</p>
+    </div>
+  </div>
+}
+
+fn judges_detail() -> Text {
+  (yes, no) = (votes_for(:yes), votes_for(:no))
+  open = desk.judges.size - yes - no
+  rest = if open > 0 { ", {open} open" } else { "" }
+  "Each judge decides the whole appeal, and then they vote: {yes} to allow it, {no} to dismiss it{rest}."
+}
+
+fn votes_for(side: Side) -> Int {
+  tally.votes(desk.appeal.outline, side, desk.judges, desk.appeal.views)
+}
+
+fn issues_detail() -> Text {
+  outline = desk.appeal.outline
+  if outline.is_point() { return "There is only one point, and the bench votes on it." }
+  won = outline.parts.count(part => tally.carries(part, :yes, desk.judges, desk.appeal.views))
+  "The bench votes on each point, and the result follows: {wording.party(desk.appeal, :yes)} takes {won} of {outline.parts.size.with_noun("issue", "issues")}, and needs {outline.parts_needed(:yes)}."
+}
+
+view Bench() {
+  <div class="bench">
+    for judge in desk.judges {
+      side = tally.conclusion(desk.appeal.outline, judge, desk.appeal.views)
+      label = "{wording.judge_name(desk.appeal, judge)}: {wording.leaning(desk.appeal, side)}"
+      <svg
+        class="judge {wording.tone(side)}"
+        viewBox="0 0 32 40"
+        role="img"
+        aria-label={label}
+        data-tip={label}
+      >
+        <circle cx="16" cy="9" r="7"/>
+        <path d="M2 40V30c0-7 6-11 14-11s14 4 14 11v10z"/>
+        <path class="bands" d="M15.5 20l-3.5 10h3.5zM16.5 20l3.5 10h-3.5z"/>
+      </svg>
+    }
+  </div>
+}
+
+view Courthouse() {
+  outline = desk.appeal.outline
+  pillars = desk.lines.filter(line => line.depth == if outline.is_point() { 0 } else { 1 })
+
+  <div class="pediment"></div>
+  <div class="pillars">
+    for line in pillars key line.id {
+      issue = outline.find(line.id) else continue
+      side = tally.winner(:by_issue, issue, desk.judges, desk.appeal.views)
+      label = "{wording.cited(line.number, line.title)}: {wording.view_name(side)}"
+      <div class="pillar {wording.tone(side)}" role="img" aria-label={label} data-tip={label}>
+        {line.number}
+      </div>
+    }
+  </div>
+}

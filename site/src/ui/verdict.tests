@@ -1,0 +1,40 @@
+import test_tabs { BrowserTab, css, open_tab, role }
+import ../helpers { enter_views, view_of, winners }
+
+with test_tabs
+
+fn headline(tab: BrowserTab) -> Text { tab.texts(css(".accord h2")).join("") }
+
+fn drawn(tab: BrowserTab, selector: Str) -> List<Int> {
+  ["yes", "no", "neither"].map(side => tab.count(css("{selector}.for-{side}")))
+}
+
+test "a split names both winners, and says how each was reached" {
+  tab = open_tab("/")
+  expect headline(tab) == "The counts split"
+  expect winners(tab) == ["Harbor Ferries wins", "Okafor wins"]
+  expect tab.texts(css(".detail")) == [
+    "Each judge decides the whole appeal, and then they vote: 2 to allow it, 3 to dismiss it.",
+    "The bench votes on each point, and the result follows: Okafor takes 3 of 3 issues, and needs 3.",
+  ]
+  expect drawn(tab, "svg.judge") == [2, 3, 0] and drawn(tab, ".pillar") == [3, 0, 0]
+  expect tab.is_visible(role(:img, "Castillo: for Harbor Ferries"))
+}
+
+test "the verdict and its pictures follow the views" {
+  tab = open_tab("/")
+  tab.click(view_of(1, 4))
+  expect headline(tab) == "The counts agree"
+  expect winners(tab) == ["Harbor Ferries wins", "Harbor Ferries wins"]
+  expect drawn(tab, "svg.judge") == [1, 4, 0] and drawn(tab, ".pillar") == [2, 1, 0]
+  expect tab.name_of(css(".pillar.for-no")) == "2 It breached that duty: No"
+
+  tab.click(view_of(1, 4))
+  expect headline(tab) == "One count is open"
+  expect winners(tab) == ["Harbor Ferries wins", "No winner"]
+  expect tab.has_text(css("#result-by_judge"), "1 to allow it, 3 to dismiss it, 1 open.")
+  expect drawn(tab, "svg.judge") == [1, 3, 1] and drawn(tab, ".pillar") == [2, 0, 1]
+
+  enter_views(tab, view_of(3, 4), "u")
+  expect headline(tab) == "No result yet"
+}
