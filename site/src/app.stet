@@ -1,5 +1,7 @@
+import widgets/toasts
 import widgets/tooltips
 import ./desk
+import ./ui/reversals { Reversals }
 import ./ui/tally_table { TallyTable }
 import ./ui/verdict { Verdict }
 import ./wording
@@ -11,7 +13,11 @@ view Page() {
       <p>{desk.appeal.facts}</p>
     </hgroup>
     <Verdict/>
-    <div><TallyTable/></div>
+    <div class="counting">
+      <div class="counting-table"><TallyTable/></div>
+      <div class="counting-side"><Reversals/></div>
+    </div>
+    <toasts.ToastList/>
     <tooltips.Tooltips/>
   </main>
 }

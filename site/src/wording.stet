@@ -63,3 +63,16 @@ pub fn outcome(appeal: Appeal, winner: Side?) -> Text {
 pub fn leaning(appeal: Appeal, conclusion: Side?) -> Text {
   if conclusion is some(side) { "for {party(appeal, side)}" } else { "open" }
 }
+
+pub table count_name(method: Method) -> Str {
+  :by_judge => "count by judge"
+  :by_issue => "count by issue"
+}
+
+// Joins the items as in "Abara, Brandt and Eze".
+pub fn listed(items: [Text]) -> Text {
+  if items.size < 2 { return items.join("") }
+  "{items[..items.size - 1].join(", ")} and {items[items.size - 1]}"
+}
+
+expect listed([]) == "" and listed(["a"]) == "a" and listed(["a", "b", "c"]) == "a, b and c"

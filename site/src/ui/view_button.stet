@@ -2,6 +2,7 @@
 import ../desk
 import ../rules/views { Cell, Side }
 import ../wording
+import ./reversals
 
 pub view ViewButton(cell: Cell, label: Str) {
   live side = desk.appeal.views.get(cell)
@@ -9,6 +10,8 @@ pub view ViewButton(cell: Cell, label: Str) {
   <button
     id="view-{cell.judge}-{cell.point}"
     class="view {wording.tone(@side)}"
+    class.marked={reversals.marked.has(cell)}
+    class.changed={desk.just_changed.has(cell)}
     aria-label="{wording.judge_name(desk.appeal, cell.judge)} on {label}: {wording.view_name(@side)}"
     on.click={desk.set_view(cell, next_view(@side))}
     on.keydown={if press(cell, event) { event.prevent_default() }}

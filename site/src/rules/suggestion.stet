@@ -1,0 +1,49 @@
+// What the page offers to change, and what pressing Apply then does.
+import ./appeal { Appeal }
+import ./meaning { wins }
+import ./reversal { changed_views, fewest_changes, with_changes }
+import ./tally { Method }
+import ./views { Cell, Side, Views }
+
+// A suggestion carries the appeal that it leads to, so it can't be applied to views that it wasn't
+// worked out for.
+pub data Suggestion { method: Method, key side: Side, changes: List<Cell>, applied: Appeal }
+
+// The way to reverse a count, or if it has no winner, the way to settle it for each side.
+pub fn suggestions(appeal: Appeal, method: Method) -> List<Suggestion> {
+  claim every side: Side {
+    result.any(each => each.side == side) == (appeal.winner(method) != side)
+  }
+
+  claim every each in result { keeps_its_word(each, appeal, method) }
+
+  winner =
+    appeal.winner(method) else return [suggest(appeal, method, :yes), suggest(appeal, method, :no)]
+  [suggest(appeal, method, winner.opposite())]
+}
+
+spec fn keeps_its_word(suggestion: Suggestion, appeal: Appeal, method: Method) -> Bool {
+  (side, changes, applied) = (suggestion.side, suggestion.changes, suggestion.applied)
+
+  // It gives the count to its side,
+  wins(method, applied.outline, side, applied.judges(), applied.views)
+    // by changing the views that it lists and nothing else,
+    and identical(applied, Appeal { ..appeal, views: applied.views })
+    and (every cell: Cell {
+      applied.views.get(cell) == if changes.has(cell) { some(side) } else { appeal.views.get(cell) }
+    })
+    // and no fewer changes would do.
+    and every rival: Views {
+      if wins(method, appeal.outline, side, appeal.judges(), rival) {
+        changes.size <= changed_views(appeal.outline, appeal.judges(), appeal.views, rival)
+      }
+    }
+}
+
+fn suggest(appeal: Appeal, method: Method, side: Side) -> Suggestion {
+  claim result.side == side and keeps_its_word(result, appeal, method)
+
+  changes = fewest_changes(method, appeal.outline, side, appeal.judges(), appeal.views)
+  applied = Appeal { ..appeal, views: with_changes(appeal.views, changes, side) }
+  Suggestion { method, side, changes, applied }
+}

@@ -1,0 +1,19 @@
+.reversals { display: grid; grid-template-columns: repeat(auto-fit, minmax(min(17rem, 100%), 1fr)); gap: 0.6rem; align-content: start; }
+.reversals > h2 { grid-column: 1 / -1; }
+
+.suggestion { display: flex; flex-direction: column; gap: 0.5rem; padding: 0.8rem 0.9rem; overflow-wrap: anywhere; transition: border-color 0.15s; }
+.suggestion:hover, .suggestion:focus-within { border-color: var(--gold); }
+h3 { margin: 0; font: 1.08rem/1.25 var(--font-heading); letter-spacing: 0; }
+ul { display: grid; gap: 0.25rem; margin: 0; padding: 0 0 0 0.65rem; border-inline-start: 2px solid var(--tone); font-size: 0.85rem; line-height: 1.35; list-style: none; }
+li { margin: 0; }
+footer { display: flex; gap: 0.5rem; justify-content: space-between; align-items: center; margin-top: auto; }
+footer button { flex: none; }
+small { color: var(--muted-foreground); }
+
+.split-offer { display: grid; gap: 0.6rem; align-content: center; padding: 0.8rem 0.9rem; border-radius: 12px; background: var(--gold-soft); }
+.split-offer p { margin: 0; font: italic 1rem/1.3 var(--font-heading); }
+
+@media print {
+  button, .split-offer { display: none; }
+  .suggestion { break-inside: avoid; }
+}

@@ -1,0 +1,124 @@
+// How close the case is: the fewest changed views that would turn each count, and a way to split
+// them.
+import icons { Icon }
+import widgets/toasts
+import ../desk
+import ../rules/appeal { Appeal }
+import ../rules/split { can_split, changed_cells, find_split }
+import ../rules/suggestion { Suggestion, suggestions }
+import ../rules/tally { Method }
+import ../rules/views { Cell }
+import ../wording
+
+// The suggestion that has the pointer or the focus, whose views the table marks.
+var pointed_at: (Method, Int)? = none
+
+live by_judge = suggestions(desk.appeal, :by_judge)
+live by_issue = suggestions(desk.appeal, :by_issue)
+
+fn offered(method: Method) -> List<Suggestion> {
+  if method == :by_judge { @by_judge } else { @by_issue }
+}
+
+pub live marked: List<Cell> = if @pointed_at is some((method, at)) {
+  offered(method).get(at)?.changes else []
+} else {
+  []
+}
+
+pub view Reversals() {
+  <section class="reversals" aria-labelledby="reversals-title">
+    <h2 id="reversals-title" class="eyebrow">"The fewest changed views"</h2>
+    for method in Method.all {
+      for at, each in offered(method) key at { <Card suggestion={each} at={at}/> }
+    }
+    if not desk.appeal.is_split() { <SplitOffer/> }
+  </section>
+}
+
+view Card(suggestion: Suggestion, at: Int) {
+  live method = suggestion.method
+  live party = wording.party(desk.appeal, suggestion.side)
+
+  <article
+    class="suggestion sheet {wording.tone(suggestion.side)} to-{@method.name}"
+    on.pointerenter={@pointed_at = (@method, at)}
+    on.pointerleave={@pointed_at = none}
+    on.focusin={@pointed_at = (@method, at)}
+    on.focusout={@pointed_at = none}
+  >
+    <h3>
+      <b class="toned">{suggestion.changes.size.with_noun("view", "views")}</b>
+      " would give " <b class="toned">{@party}</b> " the {wording.count_name(@method)}"
+    </h3>
+    <Changes suggestion={suggestion}/>
+    <footer>
+      <small>{afterward(suggestion.applied)}</small>
+      // Applying turns the card around, so the second click of a double click would undo the first.
+      <button
+        class="small"
+        aria-label="Apply for {@party}, {wording.method_name(@method).lower_ascii()}"
+        on.click={if event.click_count < 2 { apply(suggestion) }}
+      >
+        "Apply"
+      </button>
+    </footer>
+  </article>
+}
+
+// A line for each judge who has to come over.
+view Changes(suggestion: Suggestion) {
+  <ul>
+    for judge in desk.judges {
+      points = desk.lines.filter(line => suggestion.changes.has(Cell { judge, point: line.id }))
+      if points.is_empty() { continue }
+      cited = if points.size == 1 {
+        wording.cited(points[0].number, points[0].title)
+      } else {
+        wording.listed(points.map(line => line.number))
+      }
+      <li>
+        <b>{wording.judge_name(desk.appeal, judge)}</b>
+        " moves to {suggestion.side.name} on {cited}"
+      </li>
+    }
+  </ul>
+}
+
+fn afterward(applied: Appeal) -> Str {
+  if applied.is_split() { return "The counts would then split." }
+  if Method.all.any(method => applied.winner(method) is none) {
+    return "The other count would be open."
+  }
+
+  "The counts would then agree."
+}
+
+fn apply(suggestion: Suggestion) {
+  @pointed_at = none
+  desk.adopt(suggestion.applied.views)
+}
+
+view SplitOffer() {
+  <article class="split-offer">
+    if can_split(desk.appeal.outline, desk.judges.size) {
+      <p>"Want a problem that could go either way?"</p>
+      <button class="primary" on.click={split_the_counts()}>
+        <Icon name={icons.split}/>"Split the counts"
+      </button>
+    } else if desk.judges.size < 3 {
+      <p>"No views can split the counts here. That takes at least three judges."</p>
+    } else {
+      <p>
+        "No views can split the counts here. One side’s case has to rest on more points at once."
+      </p>
+    }
+  </article>
+}
+
+fn split_the_counts() {
+  views = find_split(desk.appeal.outline, desk.judges, desk.appeal.views) else return
+  count = changed_cells(desk.appeal.views, views).size
+  desk.adopt(views)
+  toasts.show("Changed {count.with_noun("view", "views")} to split the counts.")
+}

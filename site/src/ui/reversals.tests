@@ -1,0 +1,74 @@
+import test_tabs { BrowserTab, css, open_tab }
+import ../helpers { enter_views, view_of, winners }
+
+with test_tabs
+
+fn cards(tab: BrowserTab) -> List<Text> { tab.texts(css(".suggestion :is(h3, li, small)")) }
+
+test "each count has its fewest changes, and says what would follow" {
+  tab = open_tab("/")
+  expect cards(tab) == [
+    "1 view would give Okafor the count by judge",
+    "Castillo moves to yes on 2.1 The gangway was too dimly lit",
+    "The counts would then agree.",
+    "1 view would give Harbor Ferries the count by issue",
+    "Abara moves to no on 2.1 The gangway was too dimly lit",
+    "The counts would then agree.",
+  ]
+}
+
+test "applying a suggestion reverses its count, and marks the view that changed" {
+  tab = open_tab("/")
+  tab.click("Apply for Okafor, judge by judge")
+  expect winners(tab) == ["Okafor wins", "Okafor wins"]
+  expect tab.attribute(css(".view.changed"), "id") == "view-3-4"
+  tab.click("Apply for Harbor Ferries, issue by issue")
+  expect winners(tab)[1] == "Harbor Ferries wins"
+}
+
+test "a double click applies a suggestion once" {
+  tab = open_tab("/")
+  tab.double_click("Apply for Okafor, judge by judge")
+  expect winners(tab) == ["Okafor wins", "Okafor wins"]
+}
+
+test "pointing at a suggestion marks its views in the table" {
+  tab = open_tab("/")
+  tab.hover(css(".to-by_issue"))
+  expect tab.attribute(css(".view.marked"), "id") == "view-1-4"
+  tab.hover(css("h1"))
+  expect tab.count(css(".view.marked")) == 0
+}
+
+test "an open count can be settled for either side" {
+  tab = open_tab("/")
+  enter_views(tab, view_of(1, 4), "u")
+  expect tab.texts(css(".to-by_issue h3")) == [
+    "1 view would give Okafor the count by issue",
+    "1 view would give Harbor Ferries the count by issue",
+  ]
+  tab.click("Apply for Okafor, issue by issue")
+  expect winners(tab)[1] == "Okafor wins"
+}
+
+test "several changes are listed judge by judge" {
+  tab = open_tab("/")
+  enter_views(tab, view_of(1, 2), "nnnnnnnnnnnn")
+  expect tab.texts(css(".to-by_judge :is(h3, li)")) == [
+    "5 views would give Okafor the count by judge",
+    "Castillo moves to yes on 2.1 The gangway was too dimly lit",
+    "Dunne moves to yes on 2.1 and 3.1",
+    "Eze moves to yes on 1 and 3.2",
+  ]
+}
+
+test "counts that agree can be split" {
+  tab = open_tab("/")
+  expect not tab.is_visible("Split the counts")
+  enter_views(tab, view_of(3, 4), "y")
+  expect winners(tab) == ["Okafor wins", "Okafor wins"]
+  tab.click("Split the counts")
+  expect winners(tab) == ["Harbor Ferries wins", "Okafor wins"]
+  expect tab.is_visible("Changed 1 view to split the counts.")
+    and tab.count(css(".view.changed")) == 1
+}
