@@ -1,6 +1,7 @@
 import widgets/toasts
 import widgets/tooltips
 import ./desk
+import ./ui/law_report { LawReport }
 import ./ui/reversals { Reversals }
 import ./ui/tally_table { TallyTable }
 import ./ui/verdict { Verdict }
@@ -14,9 +15,10 @@ view Page() {
     </hgroup>
     <Verdict/>
     <div class="counting">
-      <div class="counting-table"><TallyTable/></div>
-      <div class="counting-side"><Reversals/></div>
+      <div><TallyTable/></div>
+      <Reversals/>
     </div>
+    <LawReport/>
     <toasts.ToastList/>
     <tooltips.Tooltips/>
   </main>

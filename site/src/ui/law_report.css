@@ -1,0 +1,20 @@
+.report { display: grid; gap: 0.9rem; margin-top: 0.8rem; }
+h2 { margin: 0; font-size: 1.4rem; }
+.report > header p, .silent { margin: 0.2rem 0 0; color: var(--muted-foreground); }
+
+.opinions { display: grid; grid-template-columns: repeat(auto-fill, minmax(min(19rem, 100%), 1fr)); gap: 0.8rem; }
+
+.opinion { padding: 0.9rem 1rem 1rem; overflow-wrap: anywhere; break-inside: avoid; }
+.opinion-majority { border-color: var(--tone); background: var(--tone-soft); }
+.patchwork { border: 1px dashed var(--tone); background: none; }
+.opinion header { display: flex; gap: 0.5rem; justify-content: space-between; align-items: center; }
+.opinion h3 { color: var(--tone); }
+.opinion p { margin: 0.4rem 0 0.6rem; font: 1.05rem/1.3 var(--font-heading); }
+
+.seats { display: flex; gap: 3px; }
+.seats span { width: 10px; height: 10px; border: 1px solid color-mix(in srgb, var(--tone) 55%, transparent); border-radius: 50%; }
+.seats .joins { background: var(--tone); }
+
+ul { display: grid; gap: 0.2rem; margin: 0; padding: 0; font-size: 0.85rem; line-height: 1.35; list-style: none; }
+li { display: flex; gap: 0.5rem; margin: 0; }
+li b { flex: none; }

@@ -1,0 +1,95 @@
+// Which reasoning commands a majority, told as the opinions that the bench would hand down.
+import ../desk
+import ../rules/opinions { Opinion, Standing, opinions, pieced_together }
+import ../rules/tally
+import ../wording
+
+table standing_name(standing: Standing) -> Str {
+  :majority    => "Majority opinion"
+  :plurality   => "Plurality opinion"
+  :concurrence => "Concurring in the result"
+  :dissent     => "Dissent"
+  :separate    => "Separate opinion"
+}
+
+pub view LawReport() {
+  live all = opinions(desk.appeal.outline, desk.judges, desk.appeal.views)
+  live result = desk.appeal.winner(:by_judge)
+  live ranked = @all
+    .map(each => (each.standing(@all, @result, desk.judges.size), each))
+    .sorted_by(((standing, _)) => Int(standing))
+  live majorities = @ranked.count(((standing, _)) => standing == :majority)
+  live silent = desk.judges.filter(judge => not @all.any(each => each.judges.has(judge)))
+
+  <section class="report" aria-labelledby="report-title">
+    <header>
+      <h2 id="report-title">{headline(@majorities)}</h2>
+      <p>
+        "A line of reasoning is a set of points that decides the appeal. It commands a majority when the same {tally.majority(desk.judges.size)} of {desk.judges.size.with_noun("judge", "judges")} hold all of it."
+      </p>
+    </header>
+    <div class="opinions">
+      for at, (standing, opinion) in @ranked key at {
+        <OpinionCard
+          title={standing_name(standing)}
+          opinion={opinion}
+          class="opinion-{standing.name}"
+        >
+          <b>{names(opinion.judges)}</b> ", for {wording.party(desk.appeal, opinion.side)}"
+        </OpinionCard>
+      }
+      if @majorities == 0 { <Patchwork/> }
+    </div>
+    if not @silent.is_empty() {
+      <p class="silent">"Too undecided to join an opinion: {names(@silent)}."</p>
+    }
+  </section>
+}
+
+fn headline(majorities: Int) -> Text {
+  match majorities {
+    0 => "No one line of reasoning commands a majority"
+    1 => "One line of reasoning commands a majority"
+    else => "More than one line of reasoning commands a majority"
+  }
+}
+
+fn names(judges: [Int]) -> Text {
+  wording.listed(judges.map(judge => wording.judge_name(desk.appeal, judge)))
+}
+
+// The issue-by-issue count can rest on reasoning that few of the judges, or none, would sign.
+view Patchwork() {
+  opinion = pieced_together(desk.appeal.outline, desk.judges, desk.appeal.views) else return
+  holders = if opinion.judges.is_empty() {
+    "no judge holds"
+  } else {
+    "only {names(opinion.judges)} would sign"
+  }
+
+  <OpinionCard title="Pieced together by issue" opinion={opinion} class="patchwork">
+    "Each of these has its own majority for {wording.party(desk.appeal, opinion.side)}, but {holders} them all."
+  </OpinionCard>
+}
+
+view OpinionCard(title: Str, opinion: Opinion, children: view(), ...article) {
+  <article class="opinion sheet {wording.tone(opinion.side)}" ...>
+    <header>
+      <h3 class="eyebrow">{title}</h3>
+      <span class="seats" role="img" aria-label="{opinion.judges.size} of {desk.judges.size}">
+        for judge in desk.judges { <span class.joins={opinion.judges.has(judge)}></span> }
+      </span>
+    </header>
+    <p>children()</p>
+    <ul>
+      for line in desk.lines key line.id {
+        if opinion.grounds.has(line.id) {
+          <li>
+            <b class="toned">{wording.view_name(opinion.side)}</b> " "
+            <span>{wording.cited(line.number, line.title)}</span>
+          </li>
+        }
+      }
+    </ul>
+  </article>
+}

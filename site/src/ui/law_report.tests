@@ -1,0 +1,54 @@
+import test_tabs { BrowserTab, css, open_tab }
+import ../helpers { enter_views, view_of }
+
+with test_tabs
+
+fn bylines(tab: BrowserTab) -> List<Text> { tab.texts(css(".opinion :is(h3, p)")) }
+
+test "a split bench has no majority opinion" {
+  tab = open_tab("/")
+  expect tab.is_visible("No one line of reasoning commands a majority")
+  expect bylines(tab) == [
+    "Plurality opinion",
+    "Castillo and Dunne, for Harbor Ferries",
+    "Concurring in the result",
+    "Eze, for Harbor Ferries",
+    "Dissent",
+    "Abara, for Okafor",
+    "Dissent",
+    "Brandt, for Okafor",
+    "Pieced together by issue",
+    "Each of these has its own majority for Okafor, but only Abara would sign them all.",
+  ]
+  expect tab.texts(css(".opinion-plurality li"))
+    == ["No 2.1 The gangway was too dimly lit", "No 2.2 The crew should have warned of the swell"]
+  expect tab.count(css(".opinion-plurality .joins")) == 2
+  expect tab.texts(css(".patchwork li")) == [
+    "Yes 1 The ferry line owed her a duty of care",
+    "Yes 2.1 The gangway was too dimly lit",
+    "Yes 3.1 It was buried in fine print",
+    "Yes 3.2 She had no other way to cross",
+  ]
+}
+
+test "a third judge on the same ground makes it the majority's" {
+  tab = open_tab("/")
+  enter_views(tab, view_of(1, 4), "n")
+  expect tab.is_visible("One line of reasoning commands a majority")
+  expect bylines(tab) == [
+    "Majority opinion",
+    "Abara, Castillo and Dunne, for Harbor Ferries",
+    "Concurring in the result",
+    "Eze, for Harbor Ferries",
+    "Dissent",
+    "Brandt, for Okafor",
+  ]
+}
+
+test "a judge whose views leave the appeal open joins no opinion" {
+  tab = open_tab("/")
+  expect tab.count(css(".silent")) == 0
+  enter_views(tab, view_of(3, 4), "u")
+  expect tab.texts(css(".silent")) == ["Too undecided to join an opinion: Castillo."]
+  expect not tab.has_text(css(".opinions"), "Castillo")
+}
