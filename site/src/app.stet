@@ -1,14 +1,49 @@
+import widgets/dialog
+import widgets/shortcuts
 import widgets/toasts
 import widgets/tooltips
 import ./desk
 import ./ui/law_report { LawReport }
 import ./ui/reversals { Reversals }
 import ./ui/tally_table { TallyTable }
+import ./ui/top_bar { TopBar }
 import ./ui/verdict { Verdict }
 import ./wording
 
+type Command = undo | redo
+
+const commands: List<shortcuts.Command<Command>> = [
+  shortcuts.Command { id: :undo, label: "Undo", keys: "mod+z" },
+  shortcuts.Command { id: :redo, label: "Redo", keys: "mod+shift+z" },
+  shortcuts.Command { id: :redo, label: "Redo", keys: "mod+y" },
+]
+
 view Page() {
+  var listener = shortcuts.Listener()
+
+  <div on.keydown={if @listener.press(event, commands) is some(command) { run(command) }}>
+    <TopBar/>
+    <Brief/>
+    <dialog.ConfirmDialog/>
+    <toasts.ToastList/>
+    <tooltips.Tooltips/>
+  </div>
+}
+
+fn run(command: Command) {
+  match command {
+    :undo => desk.undo()
+    :redo => desk.redo()
+  }
+}
+
+view Brief() {
   <main>
+    if desk.is_unreadable {
+      <p class="alert warning" role="alert">
+        "The appeals saved in this browser couldn’t be read, so here are the examples."
+      </p>
+    }
     <hgroup>
       <h1>{wording.case_name(desk.appeal)}</h1>
       <p>{desk.appeal.facts}</p>
@@ -19,7 +54,5 @@ view Page() {
       <Reversals/>
     </div>
     <LawReport/>
-    <toasts.ToastList/>
-    <tooltips.Tooltips/>
   </main>
 }

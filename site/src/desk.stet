@@ -1,19 +1,42 @@
-// The appeal that's open. Everything that the page shows is worked out from it.
+// The saved appeals, and the one that's open. Everything that the page shows is worked out from it.
+import storage
+import extra/undo { History }
 import ./examples
 import ./rules/appeal { Appeal }
+import ./rules/docket { Docket, to_json }
 import ./rules/split { changed_cells }
 import ./rules/views { Cell, Side, Views, record }
 
-pub var appeal = examples.ferry()
+// After another tab's change, Undo here would erase that work, so the history goes.
+live saved = storage.slot(
+  "docket",
+  Docket.of([examples.ferry(), examples.contract(), examples.busker()]),
+  to_text: to_json<Docket>,
+  on.outside_change: forget_history(),
+)
+
+// Each tab has its own appeal open, and starts on the one that was opened last.
+live last_opened = storage.slot("last-opened", 0)
+var chosen_id = @last_opened.value
+
+pub live entries = @saved.value.entries
+pub live is_unreadable = @saved.is_unreadable
+pub live open_id = @saved.value.entry(@chosen_id).id
+pub live appeal = @saved.value.entry(@chosen_id).appeal
 pub live judges = @appeal.judges()
 pub live lines = @appeal.outline.lines()
+
+var history = History<Appeal>.new(max_steps: 200)
+pub live can_undo = @history.can_undo()
+pub live can_redo = @history.can_redo()
 
 // The views that the page has just changed on the person's behalf, so that they can find them.
 pub var just_changed = List<Cell>()
 
 pub fn change(make_change: fn(edit Appeal)) {
-  make_change(edit @appeal)
-  @just_changed = []
+  var changed = copy @appeal
+  @history.change(edit changed, make_change)
+  save(changed)
 }
 
 pub fn set_view(cell: Cell, side: Side?) { change(it => record(edit it.views, cell, side)) }
@@ -22,4 +45,38 @@ pub fn adopt(views: Views) {
   changed = changed_cells(@appeal.views, views)
   change(it => it.views = copy views)
   @just_changed = changed
+}
+
+pub fn undo() {
+  var earlier = copy @appeal
+  if @history.undo(edit earlier) { save(earlier) }
+}
+
+pub fn redo() {
+  var later = copy @appeal
+  if @history.redo(edit later) { save(later) }
+}
+
+fn save(changed: Appeal) {
+  id = @open_id
+  @saved.change(it => it.put(id, changed))
+  @just_changed = []
+}
+
+fn forget_history() {
+  @history.clear()
+  @just_changed = []
+}
+
+pub fn open(id: Int) {
+  if id != @open_id { forget_history() }
+  @chosen_id = id
+  @last_opened.set(id)
+}
+
+pub fn add(added: Appeal) { open(@saved.change(it => it.add(added))) }
+
+pub fn delete(id: Int) {
+  @saved.change(it => it.remove(id))
+  forget_history()
 }

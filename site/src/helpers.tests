@@ -13,3 +13,11 @@ pub fn enter_views(tab: BrowserTab, first: Str, keys: Str) {
   tab.focus(first)
   for key in keys.chars { tab.press("{key}") }
 }
+
+pub fn case_name(tab: BrowserTab) -> Text { tab.texts(css("h1")).join("") }
+
+// Picks an item from the docket's menu by some of its words.
+pub fn from_docket(tab: BrowserTab, words: Str) {
+  tab.click("Appeals")
+  tab.click(css("[role^=menuitem]", showing: words))
+}

@@ -1,5 +1,6 @@
 // A practice appeal: its parties, its outline, its bench, and the one set of views that both counts
 // read.
+import json { Json }
 import ./outline { Issue }
 import ./tally { Method }
 import ./views { Side, Views }
@@ -10,6 +11,7 @@ pub const max_issues = 100
 pub const max_depth = 8
 
 pub data Judge { key id: Int, name: Text }
+pub Judge is Json
 
 // Views are filed by id, so a repeated id would have one view counted twice.
 pub type Bench = List<Judge> where is_sound_bench(it), "must be 1 to 9 judges with different ids"
@@ -33,6 +35,19 @@ pub data Appeal {
   outline: Outline,
   bench: Bench,
   views: Views = Views(),
+}
+
+pub Appeal is Json
+
+// Three judges and two points, which is the least that can be split.
+pub fn Appeal.blank() -> Appeal {
+  parts: List<Issue> = [Issue { id: 2, title: "" }, Issue { id: 3, title: "" }]
+  Appeal {
+    appellant: "",
+    respondent: "",
+    outline: Issue { id: 1, title: "The appeal succeeds", parts },
+    bench: List.filled_by(3, seat => Judge { id: seat + 1, name: "" }),
+  }
 }
 
 pub fn Appeal.judges(self) -> List<Int> { @bench.map(judge => judge.id) }

@@ -1,12 +1,15 @@
 // The issues of an appeal, nested under headings.
+import json { Json }
 import ./views { Side }
 
 // How many of a heading's parts the appellant has to win.
 pub type Rule = all | any | at_least(Int)
+pub Rule is Json
 
 // An issue that has parts is a heading. One that has none is a point, and judges vote only on
 // those.
 pub data Issue { id: Int, title: Text, rule: Rule = :all, parts: List<Issue> = [] }
+pub Issue is Json
 
 pub fn Issue.is_point(self) -> Bool { @parts.is_empty() }
 

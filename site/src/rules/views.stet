@@ -1,7 +1,9 @@
 // The recorded views, which are all that either count has to go on.
+import json { Json }
 
 // Every issue is worded as the appellant would put it, so `yes` is always the appellant's side.
 pub type Side = yes | no
+pub Side is Json
 
 pub fn Side.opposite(self) -> Side {
   if self == :yes { :no } else { :yes }
@@ -9,6 +11,7 @@ pub fn Side.opposite(self) -> Side {
 
 // One judge and one point, by their ids.
 pub data Cell { judge: Int, point: Int }
+pub Cell is Json
 
 // A judge who is undecided on a point has no entry for it, so there's nothing to count by mistake.
 pub type Views = Map<Cell, Side>

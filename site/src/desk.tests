@@ -1,0 +1,93 @@
+import test_tabs { BrowserTab, css, open_blank_tab, open_tab, role }
+import ./helpers { case_name, from_docket, rows, view_of, winners }
+
+with test_tabs
+
+fn listed(tab: BrowserTab) -> List<Text> {
+  tab.click("Appeals")
+  names = tab.texts(role(:menuitemradio))
+  tab.press("escape")
+  names
+}
+
+fn delete_open(tab: BrowserTab) {
+  from_docket(tab, "Delete")
+  tab.click("Delete")
+}
+
+test "the docket lists the examples, and flags those that are split" {
+  tab = open_tab("/")
+  expect listed(tab)
+    == ["Okafor v. Harbor Ferries Split", "Marsh v. Lindqvist Split", "Vance v. City of Alder"]
+}
+
+test "a reload keeps the views and the open appeal" {
+  tab = open_tab("/")
+  from_docket(tab, "Marsh")
+  tab.click(view_of(1, 2))
+  before = rows(tab)
+  tab.reload()
+  expect case_name(tab) == "Marsh v. Lindqvist" and rows(tab) == before
+  expect winners(tab) == ["Lindqvist wins", "Lindqvist wins"]
+}
+
+test "Undo and Redo step through changes, but not into another appeal" {
+  tab = open_tab("/")
+  before = rows(tab)
+  expect tab.is_disabled("Undo")
+  tab.click("Apply for Okafor, judge by judge")
+  tab.press("ctrl+z")
+  expect rows(tab) == before and tab.is_disabled("Undo")
+  tab.click("Redo")
+  expect winners(tab) == ["Okafor wins", "Okafor wins"]
+  from_docket(tab, "Marsh")
+  expect tab.is_disabled("Undo") and tab.is_disabled("Redo")
+}
+
+test "a copy is changed without its original" {
+  tab = open_tab("/")
+  before = rows(tab)
+  from_docket(tab, "Make a copy")
+  expect case_name(tab) == "Okafor v. Harbor Ferries (copy)"
+  tab.click(view_of(1, 2))
+  tab.click("Appeals")
+  tab.click(role(:menuitemradio, "Okafor v. Harbor Ferries Split"))
+  expect rows(tab) == before
+}
+
+test "deleting asks first, and deleting the last appeal leaves a blank one" {
+  tab = open_tab("/")
+  from_docket(tab, "Delete")
+  tab.click("Cancel")
+  expect listed(tab).size == 3
+  for _ in 0..3 { delete_open(tab) }
+  expect listed(tab) == ["Appellant v. Respondent"]
+  expect winners(tab) == ["No winner", "No winner"]
+}
+
+test "two tabs work at once without losing each other's changes" {
+  (first, second) = (open_tab("/"), open_tab("/"))
+  from_docket(second, "Marsh")
+  expect case_name(first) == "Okafor v. Harbor Ferries"
+  first.click(view_of(1, 2))
+  second.click(view_of(1, 3))
+  from_docket(second, "Okafor")
+  expect second.texts(view_of(1, 2)) == ["No"]
+
+  // The first tab's Undo would now erase the second's change.
+  first.click(view_of(3, 2))
+  second.click(view_of(2, 2))
+  expect first.is_disabled("Undo") and rows(first) == rows(second)
+
+  delete_open(second)
+  expect case_name(first) == "Marsh v. Lindqvist" and first.texts(view_of(1, 3)) == ["No"]
+}
+
+test "saved text that can't be read is reported, and is kept" {
+  tab = open_blank_tab()
+  tab.store(:local, "docket", "not a docket")
+  tab.visit("/")
+  expect tab.has_text(css("main .alert"), "couldn’t be read")
+  tab.click(view_of(1, 2))
+  expect tab.stored(:local, "docket.unread") == "not a docket"
+}

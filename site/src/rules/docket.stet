@@ -1,0 +1,46 @@
+// All the appeals that are kept in this browser.
+import json { Json }
+import ./appeal { Appeal }
+
+pub data Entry { key id: Int, appeal: Appeal }
+pub Entry is Json
+
+// There's always an appeal to show. An id is never used again, since another tab may have it open.
+pub data Docket { entries: List<Entry>, next_id: Int } where entries.size > 0
+pub Docket is Json
+
+pub fn Docket.of(appeals: [Appeal]) -> Docket {
+  entries = List.filled_by(appeals.size, id => Entry { id, appeal: appeals[id] })
+  Docket { entries, next_id: appeals.size }
+}
+
+// The entry with this id, or the first if that one has gone.
+pub fn Docket.entry(self, id: Int) -> read Entry {
+  @entries.first_where(entry => entry.id == id) else @entries[0]
+}
+
+pub fn Docket.add(edit self, take appeal: Appeal) -> Int {
+  id = @next_id
+  @put(id, appeal)
+  @next_id += 1
+  id
+}
+
+// If another tab has just deleted the appeal, this brings it back, so that no edit is lost.
+pub fn Docket.put(edit self, id: Int, take appeal: Appeal) {
+  if @entries.find_where(entry => entry.id == id) is some(at) {
+    @entries[at].appeal = appeal
+  } else {
+    @entries.push(Entry { id, appeal })
+  }
+}
+
+pub fn Docket.remove(edit self, id: Int) {
+  if @entries.all(entry => entry.id == id) { _ = @add(Appeal.blank()) }
+  @entries = @entries.filter(entry => entry.id != id)
+}
+
+// An outline's depth is limited, so this can't fail on any of the page's own types.
+pub fn to_json<T: Json>(value: T) -> Text {
+  json.encode_deep(value) catch _ { panic("an outline is only a few levels deep") }
+}

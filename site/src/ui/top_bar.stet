@@ -1,0 +1,71 @@
+// The page's name, the docket of appeals, and Undo.
+import icons { Icon }
+import widgets/dialog
+import widgets/menus { Menu, MenuItem, RadioItem }
+import ../desk
+import ../rules/appeal { Appeal }
+import ../wording
+
+pub view TopBar() {
+  <header class="top-bar">
+    <span class="name"><Icon name={icons.scale}/><span>"How the Bench Splits"</span></span>
+    <button
+      class="ghost icon"
+      aria-label="Undo"
+      data-tip="Undo"
+      disabled={not desk.can_undo}
+      on.click={desk.undo()}
+    >
+      <Icon name={icons.undo_2}/>
+    </button>
+    <button
+      class="ghost icon"
+      aria-label="Redo"
+      data-tip="Redo"
+      disabled={not desk.can_redo}
+      on.click={desk.redo()}
+    >
+      <Icon name={icons.redo_2}/>
+    </button>
+    <DocketMenu/>
+  </header>
+}
+
+view DocketMenu() {
+  <Menu class="ghost" aria-label="Appeals">
+    view label() {
+      <Icon name={icons.library_big}/><span class="wide-only">"Appeals"</span>
+    }
+    for entry in desk.entries {
+      <RadioItem checked={entry.id == desk.open_id} on.click={desk.open(entry.id)}>
+        <i>{wording.case_name(entry.appeal)}</i>
+        if entry.appeal.is_split() { " " <span class="badge warning">"Split"</span> }
+      </RadioItem>
+    }
+    <hr/>
+    <MenuItem on.click={desk.add(Appeal.blank())}><Icon name={icons.plus}/>"New appeal"</MenuItem>
+    <MenuItem on.click={duplicate()}>
+      <Icon name={icons.copy_icon}/>"Make a copy of this one"
+    </MenuItem>
+    <MenuItem on.click={delete(desk.open_id, wording.case_name(desk.appeal))}>
+      <Icon name={icons.trash_2}/>"Delete this one…"
+    </MenuItem>
+  </Menu>
+}
+
+fn duplicate() {
+  desk.add(Appeal { ..desk.appeal, respondent: "{wording.party(desk.appeal, :no)} (copy)" })
+}
+
+action delete(id: Int, name: Text) {
+  skip if running
+
+  if await dialog.confirm(
+    "Delete {name}?",
+    detail: "This can’t be undone.",
+    accept: "Delete",
+    is_destructive: true,
+  ) {
+    desk.delete(id)
+  }
+}
