@@ -32,3 +32,10 @@
   letter-spacing: 0.08em;
   text-transform: uppercase;
 }
+
+/* An editing tab has a wide sheet and a narrow one. */
+.editor { display: grid; grid-template-columns: minmax(0, 1fr) 26rem; gap: 1.5rem; align-items: start; }
+
+@media (max-width: 54rem) {
+  .editor { grid-template-columns: minmax(0, 1fr); gap: 1rem; }
+}

@@ -15,3 +15,6 @@ hgroup p { margin: 0.2rem 0 0; color: var(--muted-foreground); white-space: pre-
 @media (max-width: 70rem) {
   .counting { grid-template-columns: minmax(0, 1fr); }
 }
+
+.stages { margin: -0.3rem 0 0; }
+.stage { display: grid; grid-template-columns: minmax(0, 1fr); gap: 1rem; margin: 0; padding: 0; }

@@ -1,10 +1,13 @@
 import widgets/dialog
 import widgets/shortcuts
+import widgets/tabs { Panel, Tabs }
 import widgets/toasts
 import widgets/tooltips
 import ./desk
 import ./ui/law_report { LawReport }
+import ./ui/outline_editor { OutlineEditor }
 import ./ui/reversals { Reversals }
+import ./ui/stage { Stage }
 import ./ui/tally_table { TallyTable }
 import ./ui/top_bar { TopBar }
 import ./ui/verdict { Verdict }
@@ -49,10 +52,29 @@ view Brief() {
       <p>{desk.appeal.facts}</p>
     </hgroup>
     <Verdict/>
-    <div class="counting">
-      <div><TallyTable/></div>
-      <Reversals/>
-    </div>
-    <LawReport/>
+    <Tabs
+      id="stages"
+      class="stages"
+      aria-label="Work on"
+      items={Stage.all}
+      selected={stage.current}
+      on.select={stage.show(value)}
+    >
+      view label(each) { {each.label} }
+    </Tabs>
+    <Panel id="stages" class="stage" key={desk.open_id}>
+      match stage.current {
+        :tally => <Counting/>
+        :outline => <OutlineEditor/>
+      }
+    </Panel>
   </main>
+}
+
+view Counting() {
+  <div class="counting">
+    <div><TallyTable/></div>
+    <Reversals/>
+  </div>
+  <LawReport/>
 }

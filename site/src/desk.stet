@@ -30,6 +30,9 @@ var history = History<Appeal>.new(max_steps: 200)
 pub live can_undo = @history.can_undo()
 pub live can_redo = @history.can_redo()
 
+// The field whose typing is the newest step of the history, if any.
+var typing_in: Text? = none
+
 // The views that the page has just changed on the person's behalf, so that they can find them.
 pub var just_changed = List<Cell>()
 
@@ -37,6 +40,15 @@ pub fn change(make_change: fn(edit Appeal)) {
   var changed = copy @appeal
   @history.change(edit changed, make_change)
   save(changed)
+}
+
+// A run of typing in one field is one step for Undo.
+pub fn type_in(field: Str, make_change: fn(edit Appeal)) {
+  var changed = copy @appeal
+  make_change(edit changed)
+  if @typing_in != field { @history.record(@appeal) }
+  save(changed)
+  @typing_in = field
 }
 
 pub fn set_view(cell: Cell, side: Side?) { change(it => record(edit it.views, cell, side)) }
@@ -61,11 +73,13 @@ fn save(changed: Appeal) {
   id = @open_id
   @saved.change(it => it.put(id, changed))
   @just_changed = []
+  @typing_in = none
 }
 
 fn forget_history() {
   @history.clear()
   @just_changed = []
+  @typing_in = none
 }
 
 pub fn open(id: Int) {

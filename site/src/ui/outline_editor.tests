@@ -1,0 +1,125 @@
+import test_tabs { BrowserTab, css, open_tab, role }
+import ../helpers { from_docket, rows, winners }
+
+with test_tabs
+
+const wording_field = "#wording"
+
+fn editing(case: Str) -> BrowserTab {
+  tab = open_tab("/")
+  from_docket(tab, case)
+  tab.click("Edit the outline")
+  tab
+}
+
+fn issues(tab: BrowserTab) -> List<Text> { tab.texts(role(:treeitem)) }
+
+fn issue(words: Str) -> Text { css("[role=treeitem]", showing: words) }
+
+test "an outline is typed in with Enter between the points" {
+  tab = editing("Marsh")
+  tab.click(issue("Their emails"))
+  tab.press_in(css(wording_field), "enter")
+  expect tab.is_focused(css(wording_field)) and tab.value(css(wording_field)) == ""
+  tab.type(css(wording_field), "It was in writing")
+  expect issues(tab)
+    == ["1 Their emails formed a contract", "2 It was in writing", "3 Delivering in June broke it"]
+
+  // Nobody has a view of the new point yet, so the count that needed it is open.
+  expect winners(tab) == ["Lindqvist wins", "No winner"]
+  tab.click("Views and counts")
+  expect rows(tab)[1] == "2 It was in writing ? ? ? Open 0–0 Open 0–0"
+}
+
+test "a run of typing is undone in one step" {
+  tab = editing("Marsh")
+  tab.type(css(wording_field), "Marsh recovers")
+  tab.click("Undo")
+  expect tab.value(css(wording_field)) == "Lindqvist is liable" and tab.is_disabled("Undo")
+}
+
+test "changing what a heading needs changes both counts" {
+  tab = editing("Okafor")
+  tab.click(issue("The waiver"))
+  expect tab.value(css("#rule")) == "2"
+  tab.type(css("#rule"), "All of its parts")
+  expect winners(tab) == ["Harbor Ferries wins", "Harbor Ferries wins"]
+  tab.click(css("button.whole"))
+  tab.type(css("#rule"), "Any one of its parts")
+  expect winners(tab) == ["Okafor wins", "Okafor wins"]
+  tab.type(css("#rule"), "At least 3 of its 3 parts")
+  expect winners(tab) == ["Harbor Ferries wins", "Harbor Ferries wins"]
+}
+
+test "deleting a heading takes its parts, and Undo brings back their views" {
+  tab = editing("Okafor")
+  tab.click(issue("It breached"))
+  tab.click("Delete")
+  expect issues(tab).size == 5 and winners(tab) == ["Okafor wins", "Okafor wins"]
+  tab.click("Undo")
+  expect issues(tab).size == 8 and winners(tab) == ["Harbor Ferries wins", "Okafor wins"]
+}
+
+test "a heading that's left with too few parts needs all of them" {
+  tab = editing("Okafor")
+  for words in ["fine print", "no other way"] {
+    tab.click(issue(words))
+    tab.click("Delete")
+  }
+
+  tab.click(issue("The waiver"))
+  expect tab.value(css("#rule")) == "all"
+    and tab.has_text(issue("The waiver"), "Needs its one part")
+}
+
+test "the buttons move an issue in every direction that it can go" {
+  tab = editing("Marsh")
+  tab.click(issue("Delivering"))
+  expect tab.is_disabled("Move down") and tab.is_disabled("Move out of its heading")
+  tab.click("Make it a part of the one above")
+  expect issues(tab)[1] == "1.1 Delivering in June broke it"
+  tab.click("Move out of its heading")
+  tab.click("Move up")
+  expect issues(tab) == ["1 Delivering in June broke it", "2 Their emails formed a contract"]
+  expect winners(tab) == ["Lindqvist wins", "Marsh wins"]
+}
+
+test "an issue is dragged onto another to become its part" {
+  tab = editing("Okafor")
+  tab.drag(issue("public policy"), issue("It breached"))
+  expect issues(tab)[4] == "2.3 It offends public policy"
+}
+
+test "an appeal can be cut down to one point, and built up again" {
+  tab = editing("Marsh")
+  for words in ["Their emails", "Delivering"] {
+    tab.click(issue(words))
+    tab.click("Delete")
+  }
+
+  tab.click("Views and counts")
+  expect rows(tab) == ["Lindqvist is liable ? ? ? Open 0–0 Open 0–0"]
+  expect tab.has_text(css(".split-offer"), "has to rest on more points")
+  tab.click("Apply for Marsh, judge by judge")
+  expect winners(tab) == ["Marsh wins", "Marsh wins"]
+  tab.click("Edit the outline")
+  tab.click("Add a part")
+  expect issues(tab) == ["1 Untitled issue"]
+}
+
+test "nesting too deep is refused with a reason" {
+  tab = editing("Marsh")
+  for _ in 0..9 { tab.click("Add a part") }
+  expect issues(tab).size == 10
+  expect tab.is_visible("An outline can have 100 issues, nested 8 deep.")
+}
+
+test "Enter goes on to a point that has no words yet, before it adds another" {
+  tab = editing("New appeal")
+  for words in ["Ng wins", "First", "Second"] {
+    tab.type(css(wording_field), words)
+    tab.press("enter")
+  }
+
+  expect issues(tab) == ["1 First", "2 Second", "3 Untitled issue"]
+}

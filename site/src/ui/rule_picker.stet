@@ -1,0 +1,41 @@
+// How many of its parts a heading needs.
+import ../desk
+import ../rules/drafting
+import ../rules/outline { Issue, Rule }
+import ../wording
+
+pub view RulePicker(heading: Issue) {
+  live size = heading.parts.size
+
+  <label>
+    "To win it, {wording.party(desk.appeal, :yes)} needs"
+    <select id="rule" value={choice_for(heading.rule, @size)} on.change={choose(heading.id, value)}>
+      <option value="all">"All of its parts"</option>
+      <option value="any">"Any one of its parts"</option>
+      for number in 2..=@size {
+        <option value="{number}">"At least {number} of its {@size} parts"</option>
+      }
+    </select>
+  </label>
+}
+
+// A number that's out of range is shown as what it comes to.
+fn choice_for(rule: Rule, size: Int) -> Text {
+  match rule {
+    :all => "all"
+    :any => "any"
+    :at_least(number) => if number > size { "all" } else if number < 2 { "any" } else { "{number}" }
+  }
+}
+
+fn choose(id: Int, choice: Str) {
+  rule: Rule = if choice.to_int() is some(number) {
+    :at_least(number)
+  } else if choice == "any" {
+    :any
+  } else {
+    :all
+  }
+
+  desk.change(it => drafting.set_rule(edit it, id, rule))
+}
