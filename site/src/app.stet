@@ -4,6 +4,7 @@ import widgets/tabs { Panel, Tabs }
 import widgets/toasts
 import widgets/tooltips
 import ./desk
+import ./ui/bench_editor { BenchEditor }
 import ./ui/law_report { LawReport }
 import ./ui/outline_editor { OutlineEditor }
 import ./ui/reversals { Reversals }
@@ -66,6 +67,7 @@ view Brief() {
       match stage.current {
         :tally => <Counting/>
         :outline => <OutlineEditor/>
+        :bench => <BenchEditor/>
       }
     </Panel>
   </main>

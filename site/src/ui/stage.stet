@@ -3,6 +3,7 @@
 pub table Stage | label: Str {
   tally         | "Views and counts"
   outline       | "Edit the outline"
+  bench         | "Parties and judges"
 }
 
 pub var current = Stage.tally

@@ -5,6 +5,7 @@ import widgets/menus { Menu, MenuItem, RadioItem }
 import ../desk
 import ../rules/appeal { Appeal }
 import ../wording
+import ./stage
 
 pub view TopBar() {
   <header class="top-bar">
@@ -43,7 +44,7 @@ view DocketMenu() {
       </RadioItem>
     }
     <hr/>
-    <MenuItem on.click={desk.add(Appeal.blank())}><Icon name={icons.plus}/>"New appeal"</MenuItem>
+    <MenuItem on.click={start_new()}><Icon name={icons.plus}/>"New appeal"</MenuItem>
     <MenuItem on.click={duplicate()}>
       <Icon name={icons.copy_icon}/>"Make a copy of this one"
     </MenuItem>
@@ -51,6 +52,12 @@ view DocketMenu() {
       <Icon name={icons.trash_2}/>"Delete this one…"
     </MenuItem>
   </Menu>
+}
+
+fn start_new() {
+  desk.add(Appeal.blank())
+  stage.show(:bench)
+  Window.focus("appellant")
 }
 
 fn duplicate() {

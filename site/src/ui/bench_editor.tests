@@ -1,0 +1,71 @@
+import test_tabs { BrowserTab, css, open_tab }
+import ../helpers { case_name, enter_views, from_docket, rows, view_of, winners }
+
+with test_tabs
+
+fn seating(case: Str) -> BrowserTab {
+  tab = open_tab("/")
+  from_docket(tab, case)
+  tab.click("Parties and judges")
+  tab
+}
+
+test "a new appeal is named, argued and split from nothing" {
+  tab = open_tab("/")
+  from_docket(tab, "New appeal")
+  expect tab.is_focused(css("#appellant"))
+  tab.type(css("#appellant"), "Ng")
+  tab.type(css("#respondent"), "Ruiz")
+  tab.type("Facts", "A fence moved.")
+  tab.type("Name of judge 2", "Sato")
+  expect case_name(tab) == "Ng v. Ruiz" and tab.texts(css("hgroup p")) == ["A fence moved."]
+
+  tab.click("Views and counts")
+  expect tab.texts(css(".tally th"))[1..4] == ["Judge 1", "Sato", "Judge 3"]
+  enter_views(tab, view_of(1, 2), "yyynny")
+  expect winners(tab) == ["Ruiz wins", "Ng wins"]
+}
+
+test "a new judge is undecided, and raises the majority" {
+  tab = seating("Marsh")
+  tab.click("Add a judge")
+  expect tab.is_focused("Name of judge 4")
+  expect tab.texts(css(".seats-note"))
+    == ["A majority is 3 of 4. An even bench can tie, and then nobody wins."]
+  expect winners(tab) == ["No winner", "No winner"]
+}
+
+test "a judge leaves with their views, and a double click removes only one" {
+  tab = seating("Marsh")
+  tab.double_click("Remove Ferro")
+  tab.click("Views and counts")
+  expect rows(tab)[0] == "1 Their emails formed a contract Yes No Open 1–1 Open 1–1"
+  expect tab.has_text(css(".split-offer"), "at least three judges")
+}
+
+test "a bench has from one to nine judges" {
+  tab = seating("Vance")
+  expect tab.is_disabled("Add a judge")
+  from_docket(tab, "Marsh")
+  tab.click("Remove Ferro")
+  tab.click("Remove Gill")
+  expect tab.is_disabled("Remove Haddad")
+}
+
+test "a judge who changes seats keeps their views" {
+  tab = seating("Marsh")
+  tab.press_in("Move Haddad", "space")
+  for key in ["up", "up", "space"] { tab.press(key) }
+  tab.click("Views and counts")
+  expect tab.texts(css(".tally th"))[1..4] == ["Haddad", "Ferro", "Gill"]
+  expect rows(tab)[0] == "1 Their emails formed a contract No Yes Yes Yes 2–1 Yes 2–1"
+}
+
+test "clearing the views leaves no winner and no opinion, until it's undone" {
+  tab = seating("Okafor")
+  tab.click("Clear all views")
+  tab.click("Views and counts")
+  expect winners(tab) == ["No winner", "No winner"] and tab.count(css(".opinion")) == 0
+  tab.click("Undo")
+  expect winners(tab) == ["Harbor Ferries wins", "Okafor wins"] and tab.count(css(".opinion")) == 5
+}
