@@ -5,6 +5,7 @@ import widgets/menus { Menu, MenuItem, RadioItem }
 import ../desk
 import ../rules/appeal { Appeal }
 import ../wording
+import ./sharing { Sharing }
 import ./stage
 
 pub view TopBar() {
@@ -29,6 +30,7 @@ pub view TopBar() {
       <Icon name={icons.redo_2}/>
     </button>
     <DocketMenu/>
+    <Sharing/>
   </header>
 }
 

@@ -1,0 +1,32 @@
+import ../examples
+import ./appeal { Judge }
+import ./helpers { random_problem }
+
+test "any appeal comes back from its link" (seed: u64, words: Text) {
+  it = random_problem(seed, 24)
+  bench = it.judges.map(id => Judge { id, name: words })
+  appeal = Appeal {
+    appellant: words,
+    respondent: "",
+    facts: words,
+    outline: it.outline,
+    bench,
+    views: it.views,
+  }
+
+  expect from_link_code(to_link_code(appeal)) == appeal
+}
+
+test "a file that would count a view twice, or has no judges, is refused" {
+  text = to_file(examples.contract())
+  expect from_file(text) == examples.contract()
+  expect from_file(text.replace(`"id":2,"name"`, `"id":1,"name"`)) is none
+  expect from_file(text.replace(`"id":3,"title"`, `"id":2,"title"`)) is none
+  expect from_file(text.replace(`"bench":[`, `"bench":[],"was":[`)) is none
+}
+
+test "a link that's cut short or nested without end is refused" {
+  code = to_link_code(examples.ferry())
+  expect from_link_code(code[..code.size - 8]) is none
+  expect from_file(`{"outline":` + `{"id":1,"title":"","parts":[`.repeat(50_000)) is none
+}

@@ -1,0 +1,54 @@
+import test_tabs { css, open_tab, role }
+import ../examples
+import ../helpers { case_name, from_docket, rows, view_of }
+
+with test_tabs
+
+test "a link opens the same appeal in another browser, and adds it only once" {
+  tab = open_tab("/")
+  from_docket(tab, "Marsh")
+  tab.click(view_of(2, 3))
+  tab.click("Share")
+  tab.click("Copy a link")
+  (_, code) = (tab.copied() else "").cut('#')
+  address = "/#{code else ""}"
+  tab.click("Close")
+
+  other = open_tab(address, browser: "student")
+  expect case_name(other) == "Marsh v. Lindqvist" and rows(other) == rows(tab)
+  other.visit(address)
+  other.click(view_of(1, 2))
+  other.reload()
+  expect other.texts(view_of(1, 2)) == ["No"]
+  other.click("Appeals")
+  expect other.count(role(:menuitemradio)) == 4
+}
+
+test "a damaged link is explained, and changes nothing" {
+  tab = open_tab("/#appeal=eyJhcHBl")
+  expect tab.has_text(css(".toast"), "damaged or cut short")
+  expect case_name(tab) == "Okafor v. Harbor Ferries"
+}
+
+test "a saved file has the whole appeal" {
+  tab = open_tab("/")
+  tab.click("Share")
+  tab.click("Save a file")
+  expect tab.downloads().map(file => file.name) == ["Okafor v. Harbor Ferries.json"]
+  expect exchange.from_file(tab.downloads()[0].text()) == examples.ferry()
+}
+
+test "a file is opened, unless it's something else" {
+  tab = open_tab("/")
+  tab.add_file("notes.json", "application/json", "[1, 2]".bytes)
+  tab.add_file(
+    "ng.json",
+    "application/json",
+    exchange.to_file(Appeal { ..examples.contract(), appellant: "Ng" }).bytes,
+  )
+  tab.click("Share")
+  tab.type(css("input[type=file]"), "notes.json")
+  expect tab.has_text(css(".toast"), "isn’t an appeal")
+  tab.type(css("input[type=file]"), "ng.json")
+  expect case_name(tab) == "Ng v. Lindqvist" and tab.count(role(:dialog)) == 0
+}
