@@ -5,18 +5,39 @@
 :root {
   --font-heading: "Iowan Old Style", "Palatino Linotype", Palatino, Georgia, "Liberation Serif", serif;
   --radius: 8px;
-  --background: light-dark(#f8f5ee, #171614);
-  --sheet: light-dark(#fffefb, #201f1c);
-  --rule: light-dark(#e3ddcf, #38352f);
-  --gold: light-dark(#8a5d00, #ecc160);
-  --gold-soft: light-dark(#fbefcb, #3b3016);
+  --background: #f8f5ee;
+  --sheet: #fffefb;
+  --rule: #e3ddcf;
+  --gold: #8a5d00;
+  --gold-soft: #fbefcb;
+  --wood: #4a3a2c;
 }
 
 /* Whatever stands for a side takes one of these classes, and is drawn in --tone. */
-.for-yes { --tone: light-dark(#12666b, #6cc9cc); --tone-soft: light-dark(#dcefed, #173637); }
-.for-no { --tone: light-dark(#9c3324, #f2a08f); --tone-soft: light-dark(#f8e3dc, #43231d); }
-.for-neither { --tone: light-dark(#6f6a5f, #a6a195); --tone-soft: light-dark(#eeeae0, #2d2b27); }
+.for-yes { --tone: #12666b; --tone-soft: #dcefed; }
+.for-no { --tone: #9c3324; --tone-soft: #f8e3dc; }
+.for-neither { --tone: #6f6a5f; --tone-soft: #eeeae0; }
 
+@media screen and (prefers-color-scheme: dark) {
+  :root {
+    --background: #171614;
+    --sheet: #201f1c;
+    --rule: #38352f;
+    --gold: #ecc160;
+    --gold-soft: #3b3016;
+    --wood: #85705a;
+  }
+
+  .for-yes { --tone: #6cc9cc; --tone-soft: #173637; }
+  .for-no { --tone: #f2a08f; --tone-soft: #43231d; }
+  .for-neither { --tone: #a6a195; --tone-soft: #2d2b27; }
+}
+
+@media print {
+  :root { --background: white; print-color-adjust: exact; }
+}
+
+h2 { font-family: var(--font-heading); }
 .toned { color: var(--tone); }
 
 .sheet {

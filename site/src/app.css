@@ -11,6 +11,7 @@ h1 { margin: 0; font-size: clamp(1.6rem, 3vw, 2.1rem); font-style: italic; font-
 hgroup p { margin: 0.2rem 0 0; color: var(--muted-foreground); white-space: pre-line; overflow-wrap: anywhere; }
 
 .counting { display: grid; grid-template-columns: minmax(0, 1fr) 19.5rem; gap: 1.5rem; align-items: start; }
+.counting.large-bench { grid-template-columns: minmax(0, 1fr); }
 
 @media (max-width: 70rem) {
   .counting { grid-template-columns: minmax(0, 1fr); }
@@ -18,3 +19,7 @@ hgroup p { margin: 0.2rem 0 0; color: var(--muted-foreground); white-space: pre-
 
 .stages { margin: -0.3rem 0 0; }
 .stage { display: grid; grid-template-columns: minmax(0, 1fr); gap: 1rem; margin: 0; padding: 0; }
+
+@media print {
+  .stages { display: none; }
+}

@@ -74,7 +74,7 @@ view Brief() {
 }
 
 view Counting() {
-  <div class="counting">
+  <div class="counting" class.large-bench={desk.judges.size > 6}>
     <div><TallyTable/></div>
     <Reversals/>
   </div>

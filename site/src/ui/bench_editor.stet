@@ -60,6 +60,7 @@ view Judges() {
       id={judge => judge.id}
       name={judge => wording.judge_name(desk.appeal, judge.id)}
       label="Judges"
+      class="judges"
       by_handle_only
       on.move={reseat(value)}
     >

@@ -6,7 +6,8 @@ h2 { margin: 0; font-size: 1.4rem; }
 
 .opinion { padding: 0.9rem 1rem 1rem; overflow-wrap: anywhere; break-inside: avoid; }
 .opinion-majority { border-color: var(--tone); background: var(--tone-soft); }
-.patchwork { border: 1px dashed var(--tone); background: none; }
+.patchwork { grid-column: 1 / -1; border: 1px dashed var(--tone); background: none; }
+.patchwork ul { display: flex; flex-wrap: wrap; gap: 0.2rem 1.75rem; }
 .opinion header { display: flex; gap: 0.5rem; justify-content: space-between; align-items: center; }
 .opinion h3 { color: var(--tone); }
 .opinion p { margin: 0.4rem 0 0.6rem; font: 1.05rem/1.3 var(--font-heading); }

@@ -3,11 +3,12 @@ import ../desk
 import ../rules/opinions { Opinion, Standing, opinions, pieced_together }
 import ../rules/tally
 import ../wording
+import ./citation { Citation }
 
 table standing_name(standing: Standing) -> Str {
   :majority    => "Majority opinion"
   :plurality   => "Plurality opinion"
-  :concurrence => "Concurring in the result"
+  :concurrence => "Concurrence"
   :dissent     => "Dissent"
   :separate    => "Separate opinion"
 }
@@ -18,17 +19,26 @@ pub view LawReport() {
   live ranked = @all
     .map(each => (each.standing(@all, @result, desk.judges.size), each))
     .sorted_by(((standing, _)) => Int(standing))
-  live majorities = @ranked.count(((standing, _)) => standing == :majority)
+  live majority_side = @ranked
+    .first_where(((standing, _)) => standing == :majority)
+    .map(((_, opinion)) => opinion.side)
   live silent = desk.judges.filter(judge => not @all.any(each => each.judges.has(judge)))
 
   <section class="report" aria-labelledby="report-title">
     <header>
-      <h2 id="report-title">{headline(@majorities)}</h2>
+      <h2 id="report-title">
+        if @majority_side is some(side) {
+          "Reasoning for {wording.party(desk.appeal, side)} commands a majority"
+        } else {
+          "No line of reasoning commands a majority"
+        }
+      </h2>
       <p>
         "A line of reasoning is a set of points that decides the appeal. It commands a majority when the same {tally.majority(desk.judges.size)} of {desk.judges.size.with_noun("judge", "judges")} hold all of it."
       </p>
     </header>
     <div class="opinions">
+      if @majority_side is none { <Patchwork/> }
       for at, (standing, opinion) in @ranked key at {
         <OpinionCard
           title={standing_name(standing)}
@@ -38,20 +48,11 @@ pub view LawReport() {
           <b>{names(opinion.judges)}</b> ", for {wording.party(desk.appeal, opinion.side)}"
         </OpinionCard>
       }
-      if @majorities == 0 { <Patchwork/> }
     </div>
     if not @silent.is_empty() {
       <p class="silent">"Too undecided to join an opinion: {names(@silent)}."</p>
     }
   </section>
-}
-
-fn headline(majorities: Int) -> Text {
-  match majorities {
-    0 => "No one line of reasoning commands a majority"
-    1 => "One line of reasoning commands a majority"
-    else => "More than one line of reasoning commands a majority"
-  }
 }
 
 fn names(judges: [Int]) -> Text {
@@ -86,7 +87,7 @@ view OpinionCard(title: Str, opinion: Opinion, children: view(), ...article) {
         if opinion.grounds.has(line.id) {
           <li>
             <b class="toned">{wording.view_name(opinion.side)}</b> " "
-            <span>{wording.cited(line.number, line.title)}</span>
+            <span><Citation line={line}/></span>
           </li>
         }
       }

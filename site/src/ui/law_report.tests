@@ -7,18 +7,18 @@ fn bylines(tab: BrowserTab) -> List<Text> { tab.texts(css(".opinion :is(h3, p)")
 
 test "a split bench has no majority opinion" {
   tab = open_tab("/")
-  expect tab.is_visible("No one line of reasoning commands a majority")
+  expect tab.is_visible("No line of reasoning commands a majority")
   expect bylines(tab) == [
+    "Pieced together by issue",
+    "Each of these has its own majority for Okafor, but only Abara would sign them all.",
     "Plurality opinion",
     "Castillo and Dunne, for Harbor Ferries",
-    "Concurring in the result",
+    "Concurrence",
     "Eze, for Harbor Ferries",
     "Dissent",
     "Abara, for Okafor",
     "Dissent",
     "Brandt, for Okafor",
-    "Pieced together by issue",
-    "Each of these has its own majority for Okafor, but only Abara would sign them all.",
   ]
   expect tab.texts(css(".opinion-plurality li"))
     == ["No 2.1 The gangway was too dimly lit", "No 2.2 The crew should have warned of the swell"]
@@ -34,11 +34,11 @@ test "a split bench has no majority opinion" {
 test "a third judge on the same ground makes it the majority's" {
   tab = open_tab("/")
   enter_views(tab, view_of(1, 4), "n")
-  expect tab.is_visible("One line of reasoning commands a majority")
+  expect tab.is_visible("Reasoning for Harbor Ferries commands a majority")
   expect bylines(tab) == [
     "Majority opinion",
     "Abara, Castillo and Dunne, for Harbor Ferries",
-    "Concurring in the result",
+    "Concurrence",
     "Eze, for Harbor Ferries",
     "Dissent",
     "Brandt, for Okafor",

@@ -6,7 +6,7 @@
 .whole small, .needs { margin-inline-start: 0.3rem; white-space: nowrap; color: var(--muted-foreground); font: 0.8rem var(--font-sans); }
 
 .tree { max-height: 65vh; font: 1rem var(--font-heading); }
-.tree-text { overflow: hidden; text-overflow: ellipsis; }
+.tree-text { overflow: hidden; text-overflow: ellipsis; white-space: nowrap; }
 .tree-text.heading { font-weight: 700; }
 
 form { padding: 1.1rem; }

@@ -4,6 +4,7 @@ import icons { Icon }
 import widgets/toasts
 import ../desk
 import ../rules/appeal { Appeal }
+import ../rules/outline { Line }
 import ../rules/split { can_split, changed_cells, find_split }
 import ../rules/suggestion { Suggestion, suggestions }
 import ../rules/tally { Method }
@@ -72,17 +73,19 @@ view Changes(suggestion: Suggestion) {
     for judge in desk.judges {
       points = desk.lines.filter(line => suggestion.changes.has(Cell { judge, point: line.id }))
       if points.is_empty() { continue }
-      cited = if points.size == 1 {
-        wording.cited(points[0].number, points[0].title)
-      } else {
-        wording.listed(points.map(line => line.number))
-      }
       <li>
         <b>{wording.judge_name(desk.appeal, judge)}</b>
-        " moves to {suggestion.side.name} on {cited}"
+        " moves to {suggestion.side.name} on {named(points)}"
       </li>
     }
   </ul>
+}
+
+// One point is quoted, and several are given by their numbers.
+fn named(points: [Line]) -> Text {
+  [point] = points else return wording.listed(points.map(line => line.number))
+  quoted = "“{wording.issue_title(point.title)}”"
+  if point.depth == 0 { quoted } else { "{point.number}, {quoted}" }
 }
 
 fn afterward(applied: Appeal) -> Str {

@@ -9,10 +9,10 @@ test "each count has its fewest changes, and says what would follow" {
   tab = open_tab("/")
   expect cards(tab) == [
     "1 view would give Okafor the count by judge",
-    "Castillo moves to yes on 2.1 The gangway was too dimly lit",
+    "Castillo moves to yes on 2.1, “The gangway was too dimly lit”",
     "The counts would then agree.",
     "1 view would give Harbor Ferries the count by issue",
-    "Abara moves to no on 2.1 The gangway was too dimly lit",
+    "Abara moves to no on 2.1, “The gangway was too dimly lit”",
     "The counts would then agree.",
   ]
 }
@@ -56,7 +56,7 @@ test "several changes are listed judge by judge" {
   enter_views(tab, view_of(1, 2), "nnnnnnnnnnnn")
   expect tab.texts(css(".to-by_judge :is(h3, li)")) == [
     "5 views would give Okafor the count by judge",
-    "Castillo moves to yes on 2.1 The gangway was too dimly lit",
+    "Castillo moves to yes on 2.1, “The gangway was too dimly lit”",
     "Dunne moves to yes on 2.1 and 3.1",
     "Eze moves to yes on 1 and 3.2",
   ]

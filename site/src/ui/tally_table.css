@@ -8,6 +8,11 @@
   border-radius: 12px;
 }
 
+/* A long outline scrolls under the judges' names. */
+@media screen {
+  .tally { max-height: max(88vh, 36rem); }
+}
+
 .tally :global(th), .tally :global(td) { height: auto; padding: 0.3rem 0.25rem; border-color: var(--rule); }
 .tally :global(th) { padding-block: 0.6rem; background: var(--sheet); text-align: center; white-space: normal; }
 .tally :global(th:first-child), .tally :global(td:first-child) { width: 100%; padding-inline: 0.9rem 0.5rem; text-align: start; }
@@ -32,3 +37,18 @@
 .tally :global(tr:has(.whole)) .result { background: var(--tone); color: var(--sheet); }
 
 .hint { margin: 0.6rem 0.2rem 0; color: var(--muted-foreground); font-size: 0.8rem; }
+
+@media (max-width: 40rem), print {
+  .tally :global(th), .tally :global(td) { padding-inline: 0.12rem; }
+  .tally :global(th) { font-size: 0.7rem; }
+  .tally :global(th:first-child), .tally :global(td:first-child) { padding-inline: 0.5rem 0.3rem; }
+  .issue { gap: 0.3rem; min-width: 7rem; }
+  .issue-title { font-size: 0.88rem; }
+  .finding { font-size: 0.85rem; }
+  .result { min-width: 0; font-size: 0.8rem; }
+}
+
+@media print {
+  .tally { overflow: clip; }
+  .how-to { display: none; }
+}

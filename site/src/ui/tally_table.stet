@@ -33,13 +33,11 @@ pub view TallyTable() {
     view cell(row, field) { <TallyCell row={row} field={field}/> }
   </data_table.Table>
   <p class="hint">
-    "Click a view to change it, or type "
-    <kbd>"Y"</kbd> ", "
-    <kbd>"N"</kbd>
-    " or "
-    <kbd>"U"</kbd>
-    " (undecided) to fill in a column. "
-    "Headings follow from their parts. Votes are shown as yes–no, and it takes {tally.majority(desk.judges.size)} of {desk.judges.size} to win one."
+    <span class="how-to narrow-only">"Scroll the table sideways for its two counts. "</span>
+    <span class="how-to">
+      "Click a view to change it, or type Y, N or U (undecided) down a column. "
+    </span>
+    "Votes read yes–no, and it takes {tally.majority(desk.judges.size)} of {desk.judges.size} to win one."
   </p>
 }
 

@@ -8,6 +8,7 @@
 }
 
 .name { display: flex; gap: 0.5rem; align-items: center; margin-inline-end: auto; font: 700 1.1rem/1.1 var(--font-heading); }
+.name small { margin-inline-start: 0.4rem; color: var(--muted-foreground); font: 0.82rem var(--font-sans); }
 .name :global(svg) { flex: none; color: var(--gold); }
 
 @media print {

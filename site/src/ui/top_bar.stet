@@ -10,7 +10,11 @@ import ./stage
 
 pub view TopBar() {
   <header class="top-bar">
-    <span class="name"><Icon name={icons.scale}/><span>"How the Bench Splits"</span></span>
+    <span class="name">
+      <Icon name={icons.scale}/>
+      <span>"How the Bench Splits"</span>
+      <small class="wide-only">"Count one panel two ways, and see who wins each"</small>
+    </span>
     <button
       class="ghost icon"
       aria-label="Undo"

@@ -9,7 +9,8 @@
 .result { display: flex; gap: 1.25rem; align-items: center; }
 .words { flex: 1; min-width: 0; overflow-wrap: anywhere; }
 .winner { margin: 0.1rem 0 0.2rem; color: var(--tone); font: 700 1.5rem/1.15 var(--font-heading); }
-.detail { min-height: 2.8em; margin: 0; color: var(--muted-foreground); font-size: 0.83rem; line-height: 1.4; }
+.detail, .explanation { margin: 0; font-size: 0.83rem; line-height: 1.4; }
+.explanation { color: var(--muted-foreground); }
 
 .accord { display: grid; gap: 0.3rem; justify-items: center; width: 8.5rem; color: var(--muted-foreground); }
 .accord h2 { margin: 0; color: inherit; font: italic 700 1rem/1.2 var(--font-heading); text-align: center; }
@@ -17,10 +18,20 @@
 .accord-split { color: var(--gold); }
 .accord-split .sign { background: var(--gold-soft); }
 
-.picture { --wood: light-dark(#4a3a2c, #85705a); display: grid; flex: none; align-content: end; width: 10.5rem; height: 5rem; }
+.picture { display: grid; flex: none; align-content: end; width: 10.5rem; height: 5rem; }
 
 .bench { display: flex; flex-flow: row wrap; gap: 0 2px; justify-content: center; align-items: end; }
-.bench::after { content: ""; width: 100%; height: 1.8rem; border-top: 5px solid var(--wood); border-radius: 2px; background: repeating-linear-gradient(90deg, transparent 0 19.5%, var(--sheet) 19.5% 20.125%), color-mix(in srgb, var(--wood) 78%, var(--sheet)); }
+.bench::after {
+  content: "";
+  width: 100%;
+  height: 1.8rem;
+  border-top: 5px solid var(--wood);
+  border-radius: 2px;
+  background: color-mix(in srgb, var(--wood) 78%, var(--sheet));
+  outline: 1px solid color-mix(in srgb, var(--sheet) 35%, transparent);
+  outline-offset: -9px;
+}
+
 .judge { flex: 1 1 0; min-width: 0; max-width: 2.3rem; fill: var(--tone); transition: fill 0.25s; }
 .bands { fill: var(--sheet); }
 .judge.for-neither { fill: none; stroke: var(--tone); stroke-dasharray: 2.5 2; }
@@ -53,5 +64,5 @@
   .sign { width: 1.8rem; height: 1.8rem; font-size: 1.1rem; }
   .picture { width: 8.5rem; }
   .winner { font-size: 1.15rem; }
-  .detail { font-size: 0.75rem; }
+  .detail, .explanation { font-size: 0.75rem; }
 }

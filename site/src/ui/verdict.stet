@@ -37,21 +37,29 @@ pub view Verdict() {
 view Result(method: Method, detail: Str, children: view()) {
   live winner = desk.appeal.winner(method)
 
-  <div id="result-{method.name}" class="result {wording.tone(@winner)}">
+  <div class="result {wording.tone(@winner)}">
     <div class="picture">children()</div>
     <div class="words">
       <h3 class="eyebrow">{wording.method_name(method)}</h3>
       <p class="winner" aria-live="polite">{wording.outcome(desk.appeal, @winner)}</p>
       <p class="detail">{detail}</p>
+      <p class="explanation">{explanation(method)}</p>
     </div>
   </div>
 }
 
+table explanation(method: Method) -> Str {
+  :by_judge => "Each judge concludes, and then they vote."
+  :by_issue => "They vote on each point, and then conclude."
+}
+
 fn judges_detail() -> Text {
   (yes, no) = (votes_for(:yes), votes_for(:no))
-  open = desk.judges.size - yes - no
-  rest = if open > 0 { ", {open} open" } else { "" }
-  "Each judge decides the whole appeal, and then they vote: {yes} to allow it, {no} to dismiss it{rest}."
+  "{yes} to allow the appeal, {no} to dismiss{still_open(desk.judges.size - yes - no)}"
+}
+
+fn still_open(count: Int) -> Text {
+  if count > 0 { ", {count} open" } else { "" }
 }
 
 fn votes_for(side: Side) -> Int {
@@ -60,9 +68,11 @@ fn votes_for(side: Side) -> Int {
 
 fn issues_detail() -> Text {
   outline = desk.appeal.outline
-  if outline.is_point() { return "There is only one point, and the bench votes on it." }
-  won = outline.parts.count(part => tally.carries(part, :yes, desk.judges, desk.appeal.views))
-  "The bench votes on each point, and the result follows: {wording.party(desk.appeal, :yes)} takes {won} of {outline.parts.size.with_noun("issue", "issues")}, and needs {outline.parts_needed(:yes)}."
+  if outline.is_point() { return "There is only one point" }
+  findings =
+    outline.parts.map(part => tally.winner(:by_issue, part, desk.judges, desk.appeal.views))
+  made_out = findings.count(side => side == :yes)
+  "{made_out.with_noun("issue", "issues")} made out, {outline.parts_needed(:yes)} needed{still_open(findings.count(side => side is none))}"
 }
 
 view Bench() {

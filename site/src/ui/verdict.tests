@@ -13,10 +13,8 @@ test "a split names both winners, and says how each was reached" {
   tab = open_tab("/")
   expect headline(tab) == "The counts split"
   expect winners(tab) == ["Harbor Ferries wins", "Okafor wins"]
-  expect tab.texts(css(".detail")) == [
-    "Each judge decides the whole appeal, and then they vote: 2 to allow it, 3 to dismiss it.",
-    "The bench votes on each point, and the result follows: Okafor takes 3 of 3 issues, and needs 3.",
-  ]
+  expect tab.texts(css(".detail"))
+    == ["2 to allow the appeal, 3 to dismiss", "3 issues made out, 3 needed"]
   expect drawn(tab, "svg.judge") == [2, 3, 0] and drawn(tab, ".pillar") == [3, 0, 0]
   expect tab.is_visible(role(:img, "Castillo: for Harbor Ferries"))
 }
@@ -32,7 +30,8 @@ test "the verdict and its pictures follow the views" {
   tab.click(view_of(1, 4))
   expect headline(tab) == "One count is open"
   expect winners(tab) == ["Harbor Ferries wins", "No winner"]
-  expect tab.has_text(css("#result-by_judge"), "1 to allow it, 3 to dismiss it, 1 open.")
+  expect tab.texts(css(".detail"))
+    == ["1 to allow the appeal, 3 to dismiss, 1 open", "2 issues made out, 3 needed, 1 open"]
   expect drawn(tab, "svg.judge") == [1, 3, 1] and drawn(tab, ".pillar") == [2, 0, 1]
 
   enter_views(tab, view_of(3, 4), "u")

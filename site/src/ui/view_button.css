@@ -24,3 +24,7 @@
 @keyframes turn-over {
   from { transform: rotateX(180deg); }
 }
+
+@media (max-width: 40rem), print {
+  .view { width: 2.3rem; min-width: 0; font-size: 0.78rem; }
+}
