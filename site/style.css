@@ -5,7 +5,7 @@
 :root {
   --font-heading: "Iowan Old Style", "Palatino Linotype", Palatino, Georgia, "Liberation Serif", serif;
   --radius: 8px;
-  --background: #f8f5ee;
+  --paper: #f8f5ee;
   --sheet: #fffefb;
   --rule: #e3ddcf;
   --gold: #8a5d00;
@@ -20,7 +20,7 @@
 
 @media screen and (prefers-color-scheme: dark) {
   :root {
-    --background: #171614;
+    --paper: #171614;
     --sheet: #201f1c;
     --rule: #38352f;
     --gold: #ecc160;
@@ -34,9 +34,10 @@
 }
 
 @media print {
-  :root { --background: white; print-color-adjust: exact; }
+  :root { --paper: white; print-color-adjust: exact; }
 }
 
+body { background: var(--paper); }
 h2 { font-family: var(--font-heading); }
 .toned { color: var(--tone); }
 

@@ -91,3 +91,11 @@ test "saved text that can't be read is reported, and is kept" {
   tab.click(view_of(1, 2))
   expect tab.stored(:local, "docket.unread") == "not a docket"
 }
+
+test "when storage is full, the page says so and goes on working" {
+  tab = open_tab("/")
+  tab.set_storage_full(true)
+  tab.click("Apply for Okafor, judge by judge")
+  expect winners(tab) == ["Okafor wins", "Okafor wins"]
+  expect tab.has_text(role(:alert), "save")
+}

@@ -1,6 +1,7 @@
 // A practice appeal: its parties, its outline, its bench, and the one set of views that both counts
 // read.
 import json { Json }
+import ./meaning { wins }
 import ./outline { Issue }
 import ./tally { Method }
 import ./views { Side, Views }
@@ -50,9 +51,17 @@ pub fn Appeal.blank() -> Appeal {
   }
 }
 
-pub fn Appeal.judges(self) -> List<Int> { @bench.map(judge => judge.id) }
+pub fn Appeal.judges(self) -> List<Int> {
+  claim result.size == @bench.size and every seat, judge in @bench { result[seat] == judge.id }
+
+  @bench.map(judge => judge.id)
+}
 
 pub fn Appeal.winner(self, method: Method) -> Side? {
+  claim every side: Side {
+    (result == side) == wins(method, @outline, side, @judges(), @views)
+  }
+
   tally.winner(method, @outline, @judges(), @views)
 }
 

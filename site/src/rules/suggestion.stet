@@ -7,7 +7,7 @@ import ./views { Cell, Side, Views }
 
 // A suggestion carries the appeal that it leads to, so it can't be applied to views that it wasn't
 // worked out for.
-pub data Suggestion { method: Method, key side: Side, changes: List<Cell>, applied: Appeal }
+pub data Suggestion { method: Method, side: Side, changes: List<Cell>, applied: Appeal }
 
 // The way to reverse a count, or if it has no winner, the way to settle it for each side.
 pub fn suggestions(appeal: Appeal, method: Method) -> List<Suggestion> {

@@ -1,5 +1,5 @@
 import test_tabs { BrowserTab, css, open_tab }
-import ../helpers { enter_views, view_of, winners }
+import ../helpers { enter_views, from_docket, view_of, winners }
 
 with test_tabs
 
@@ -71,4 +71,23 @@ test "counts that agree can be split" {
   expect winners(tab) == ["Harbor Ferries wins", "Okafor wins"]
   expect tab.is_visible("Changed 1 view to split the counts.")
     and tab.count(css(".view.changed")) == 1
+}
+
+test "a suggestion warns when it would split the counts, or leave the other one open" {
+  tab = open_tab("/")
+  from_docket(tab, "Vance")
+  expect tab.texts(css(".to-by_judge small")) == ["The counts would then split."]
+  tab.click("Apply for City of Alder, judge by judge")
+  expect winners(tab) == ["City of Alder wins", "Vance wins"]
+
+  from_docket(tab, "Marsh")
+  enter_views(tab, view_of(3, 2), "u")
+  expect winners(tab) == ["No winner", "Marsh wins"]
+
+  // With Haddad undecided on it, Ferro's change would leave the first point at 1–1.
+  expect cards(tab)[3..6] == [
+    "1 view would give Lindqvist the count by judge",
+    "Ferro moves to no on 1, “Their emails formed a contract”",
+    "The other count would be open.",
+  ]
 }
