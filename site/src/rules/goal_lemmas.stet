@@ -28,8 +28,6 @@ proof fn same_parts(
     == parts.count(part => is_met(part, side, after))
   claim ranked.sum(offer => differences(offer.part, before, after))
     == parts.sum(part => differences(part, before, after))
-
-  prove identical(offers.map(offer => offer.part), parts)
 }
 
 proof fn first_offers_suffice(
@@ -49,8 +47,6 @@ proof fn first_offers_suffice(
 
   if adopts(changes, side, before, after) {
     prove every offer in ranked[..needed] { adopts(offer.changes, side, before, after) }
-    prove ranked[..needed].count(offer => is_met(offer.part, side, after)) == needed
-    count_join(ranked[..needed], ranked[needed..], offer => is_met(offer.part, side, after))
   }
 }
 
@@ -78,9 +74,7 @@ proof fn first_offers_cost_least(
   rest = ranked[..ranked.size - 1]
   if is_met(ranked[rest.size].part, side, after) {
     first_offers_cost_least(rest, needed - 1, side, before, after)
-    prove rest[..needed - 1] == ranked[..needed - 1]
   } else if needed < ranked.size {
     first_offers_cost_least(rest, needed, side, before, after)
-    prove rest[..needed] == ranked[..needed]
   }
 }

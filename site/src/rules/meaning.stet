@@ -31,12 +31,6 @@ pub proof fn only_one_side_wins(method: Method, issue: Issue, judges: [Int], vie
   } by {
     only_one_side_takes(issue, [judge], views)
   }
-
-  counts_overlap(
-    judges,
-    judge => takes(issue, :yes, [judge], views),
-    judge => takes(issue, :no, [judge], views),
-  )
 }
 
 proof fn only_one_side_takes(issue: Issue, judges: [Int], views: Views) {
@@ -47,17 +41,6 @@ proof fn only_one_side_takes(issue: Issue, judges: [Int], views: Views) {
   } by {
     only_one_side_takes(part, judges, views)
   }
-
-  counts_overlap(
-    judges,
-    judge => holds(views, judge, issue.id, :yes),
-    judge => holds(views, judge, issue.id, :no),
-  )
-  counts_overlap(
-    issue.parts,
-    part => takes(part, :yes, judges, views),
-    part => takes(part, :no, judges, views),
-  )
 }
 
 // Whether every view that's for this side in `before` is still for it in `after`.
@@ -81,6 +64,8 @@ pub proof fn a_win_needs_only_its_supporters(
   claim if wins(method, issue, side, judges, before) { wins(method, issue, side, judges, after) }
 
   support_is_enough(issue, side, judges, before, after)
+
+  // The same argument covers each judge alone, and so the count by judge.
   prove every judge in judges {
     if takes(issue, side, [judge], before) { takes(issue, side, [judge], after) }
   } by {

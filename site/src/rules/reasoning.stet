@@ -48,8 +48,6 @@ pub proof fn shared_reasoning_wins_both_counts(
   shared_reasoning_takes(grounds, issue, side, judges, views)
   prove every judge in judges {
     if holds_all(views, judge, grounds, side) { takes(issue, side, [judge], views) }
-  } by {
-    shared_reasoning_takes(grounds, issue, side, [judge], views)
   }
 }
 

@@ -136,7 +136,6 @@ proof fn changes_add_up(issue: Issue, judges: [Int], before: Views, after: Views
   earlier = judges[..judges.size - 1]
   changes_add_up(issue, earlier, before, after)
   one_more_judge(issue, earlier, judges[earlier.size], before, after)
-  prove earlier + [judges[earlier.size]] == judges
 }
 
 proof fn no_judges_no_changes(issue: Issue, before: Views, after: Views) {
