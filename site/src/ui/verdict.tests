@@ -37,3 +37,17 @@ test "the verdict and its pictures follow the views" {
   enter_views(tab, view_of(3, 4), "u")
   expect headline(tab) == "No result yet"
 }
+
+test "a pillar follows the count by issue where the judges' own conclusions differ" {
+  tab = open_tab("/")
+  tab.click(view_of(2, 9))
+  expect tab.is_visible(role(:img, "3 The waiver on her ticket is void: Yes"))
+}
+
+test "the number of issues needed follows the appeal's rule" {
+  tab = open_tab("/")
+  tab.click("Edit the outline")
+  tab.type(css("#rule"), "At least 2 of its 3 parts")
+  expect tab.texts(css(".detail"))
+    == ["3 to allow the appeal, 2 to dismiss", "3 issues made out, 2 needed"]
+}
