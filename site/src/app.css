@@ -10,11 +10,12 @@ main {
 h1 { margin: 0; font-size: clamp(1.6rem, 3vw, 2.1rem); font-style: italic; font-weight: 600; overflow-wrap: anywhere; }
 hgroup p { margin: 0.2rem 0 0; color: var(--muted-foreground); white-space: pre-line; overflow-wrap: anywhere; }
 
-.counting { display: grid; grid-template-columns: minmax(0, 1fr) 19.5rem; gap: 1.5rem; align-items: start; }
-.counting.large-bench { grid-template-columns: minmax(0, 1fr); }
+.counting { display: grid; grid-template-columns: minmax(0, 1fr); gap: 1.5rem; align-items: start; }
 
-@media (max-width: 70rem) {
-  .counting { grid-template-columns: minmax(0, 1fr); }
+/* The suggestions go beside the table where that leaves room for every judge. */
+@media (min-width: 70rem) {
+  .counting:not(.large-bench) { grid-template: auto 1fr / minmax(0, 1fr) 19.5rem; }
+  .counting:not(.large-bench) .beside { grid-area: 1 / 2 / span 2; }
 }
 
 .stages { margin: -0.3rem 0 0; }

@@ -76,7 +76,7 @@ view Brief() {
 view Counting() {
   <div class="counting" class.large-bench={desk.judges.size > 6}>
     <div><TallyTable/></div>
-    <Reversals/>
+    <div class="beside"><Reversals/></div>
+    <LawReport/>
   </div>
-  <LawReport/>
 }

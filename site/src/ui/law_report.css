@@ -1,8 +1,9 @@
-.report { display: grid; gap: 0.9rem; margin-top: 0.8rem; }
+.report { display: grid; gap: 0.9rem; }
 h2 { margin: 0; font-size: 1.4rem; }
 .report > header p, .silent { margin: 0.2rem 0 0; color: var(--muted-foreground); }
 
 .opinions { display: grid; grid-template-columns: repeat(auto-fill, minmax(min(19rem, 100%), 1fr)); gap: 0.8rem; }
+.opinions:empty { display: none; }
 
 .opinion { padding: 0.9rem 1rem 1rem; overflow-wrap: anywhere; break-inside: avoid; }
 .opinion-majority { border-color: var(--tone); background: var(--tone-soft); }
