@@ -65,4 +65,9 @@ pub fn Appeal.winner(self, method: Method) -> Side? {
   tally.winner(method, @outline, @judges(), @views)
 }
 
-pub fn Appeal.is_split(self) -> Bool { tally.is_split(@outline, @judges(), @views) }
+pub fn Appeal.is_split(self) -> Bool {
+  claim result
+    == (@winner(:by_judge) is some(first) and @winner(:by_issue) is some(second) and first != second)
+
+  tally.is_split(@outline, @judges(), @views)
+}

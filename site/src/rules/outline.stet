@@ -31,6 +31,15 @@ pub fn Issue.parts_needed(self, side: Side) -> Int {
     result == if side == :yes { number } else { @parts.size - number + 1 }
   }
 
+  // A number that's out of range means all of the parts if it's too high, and any if it's too low.
+  claim if @rule is :at_least(number) and number > @parts.size {
+    result == if side == :yes { @parts.size } else { 1 }
+  }
+
+  claim if @rule is :at_least(number) and number < 1 {
+    result == if side == :yes { 1 } else { @parts.size }
+  }
+
   to_succeed = match @rule {
     :all => @parts.size
     :any => 1

@@ -15,6 +15,7 @@ pub fn suggestions(appeal: Appeal, method: Method) -> List<Suggestion> {
     result.any(each => each.side == side) == (appeal.winner(method) != side)
   }
 
+  claim result.size == if appeal.winner(method) is none { 2 } else { 1 }
   claim every each in result { keeps_its_word(each, appeal, method) }
 
   winner =
@@ -25,13 +26,17 @@ pub fn suggestions(appeal: Appeal, method: Method) -> List<Suggestion> {
 spec fn keeps_its_word(suggestion: Suggestion, appeal: Appeal, method: Method) -> Bool {
   (side, changes, applied) = (suggestion.side, suggestion.changes, suggestion.applied)
 
-  // It gives the count to its side,
-  wins(method, applied.outline, side, applied.judges(), applied.views)
+  // It's labeled with the count that it was worked out for,
+  suggestion.method == method
+    // and gives that count to its side,
+    and wins(method, applied.outline, side, applied.judges(), applied.views)
     // by changing the views that it lists and nothing else,
     and identical(applied, Appeal { ..appeal, views: applied.views })
     and (every cell: Cell {
       applied.views.get(cell) == if changes.has(cell) { some(side) } else { appeal.views.get(cell) }
     })
+    // each of which is a real change,
+    and (every cell in changes { appeal.views.get(cell) != side })
     // and no fewer changes would do.
     and every rival: Views {
       if wins(method, appeal.outline, side, appeal.judges(), rival) {

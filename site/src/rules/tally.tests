@@ -23,6 +23,18 @@ test "a heading that needs two of three is lost only when two are lost" {
   expect results(problem(outline, ["N-N"])) == [some(:no), some(:no)]
 }
 
+test "a number above the count of parts means all, and one below 1 means any" {
+  too_high = heading(0, :at_least(3), [point(1), point(2)])
+  expect results(problem(too_high, ["YY"])) == [some(:yes), some(:yes)]
+  expect results(problem(too_high, ["Y-"])) == [none, none]
+  expect results(problem(too_high, ["YN"])) == [some(:no), some(:no)]
+
+  too_low = heading(0, :at_least(0), [point(1), point(2)])
+  expect results(problem(too_low, ["YN"])) == [some(:yes), some(:yes)]
+  expect results(problem(too_low, ["-N"])) == [none, none]
+  expect results(problem(too_low, ["NN"])) == [some(:no), some(:no)]
+}
+
 test "an undecided judge tips nothing, and a tie is no result" {
   expect results(problem(point(1), ["Y", "N", "-"])) == [none, none]
   expect results(problem(point(1), ["Y", "-", "-"])) == [none, none]
