@@ -67,7 +67,9 @@ pub fn Appeal.winner(self, method: Method) -> Side? {
 
 pub fn Appeal.is_split(self) -> Bool {
   claim result
-    == (@winner(:by_judge) is some(first) and @winner(:by_issue) is some(second) and first != second)
+    == (@winner(:by_judge) is some(first)
+      and @winner(:by_issue) is some(second)
+      and first != second)
 
   tally.is_split(@outline, @judges(), @views)
 }

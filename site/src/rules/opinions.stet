@@ -1,11 +1,22 @@
 // The opinions that a bench would hand down: who shares which line of reasoning.
-import ./outline { Issue }
-import ./reasoning { decides, grounds_among, holds_all }
+import ./meaning { wins }
+import ./outline { Issue, has_point }
+import ./reasoning {
+  decides, grounds_among, grounds_suffice, has_majority, holds_all, suffices, taken_points_suffice,
+}
 import ./tally { majority, winner }
 import ./views { Side, Views, holds }
 
 // The grounds are points, and the judges are all those who hold every one of them for this side.
 pub data Opinion { side: Side, grounds: List<Int>, judges: List<Int> }
+
+// The grounds are points of the outline that decide it, and a judge joins just if they're recorded
+// for this side on every one. So nobody joins an opinion that rests on a point they left undecided.
+pub spec fn Opinion.is_sound(self, outline: Issue, bench: [Int], views: Views) -> Bool {
+  suffices(@grounds, outline, @side)
+    and (every point in @grounds { has_point(outline, point) })
+    and @judges == bench.filter(judge => holds_all(views, judge, @grounds, @side))
+}
 
 pub type Standing = majority | plurality | concurrence | dissent | separate
 
@@ -50,11 +61,25 @@ fn shared_grounds(outline: Issue, side: Side, judges: [Int], views: Views) -> Li
 // The reasoning that the issue-by-issue count pieces together, where each ground has a majority of
 // its own. Its judges are those who hold all of it, and there may be none.
 pub fn pieced_together(outline: Issue, judges: [Int], views: Views) -> Opinion? {
+  claim every side: Side {
+    (result?.side == side) == wins(:by_issue, outline, side, judges, views)
+  }
+
+  claim if result is some(opinion) { opinion.is_sound(outline, judges, views) }
+
+  // No undecided judge helps to make up a ground's majority.
+  claim if result is some(opinion) {
+    every point in opinion.grounds { has_majority(point, opinion.side, judges, views) }
+  }
+
   side = try winner(:by_issue, outline, judges, views)
   carried = outline.points().filter(
     point => judges.count(judge => holds(views, judge, point, side)) >= majority(judges.size)
   )
-  opinion_on(grounds_among(carried, outline, side), side, judges, views)
+  grounds = grounds_among(carried, outline, side)
+  proof taken_points_suffice(carried, outline, side, judges, views)
+  proof grounds_suffice(carried, grounds, outline, side)
+  opinion_on(grounds, side, judges, views)
 }
 
 // What a law report would call an opinion. As in a real court, that goes by the judge-by-judge

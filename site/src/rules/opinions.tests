@@ -24,6 +24,20 @@ test "in the textbook paradox, every judge writes alone" {
     == Opinion { side: :yes, grounds: [1, 2], judges: [1] }
 }
 
+test "a point that only undecided judges would carry isn't pieced together" {
+  outline = heading(0, :any, [point(1), point(2)])
+  for it in [problem(outline, ["YY", "Y-", "N-"]), problem(outline, ["YY", "YY", "N-", "Y-"])] {
+    expect pieced_together(it.outline, it.judges, it.views)?.grounds == [1]
+  }
+}
+
+test "what's pieced together has every ground with a majority, and none that's beside the point" {
+  outline = heading(0, :any, [heading(5, :all, [point(1), point(2)]), point(3), point(4)])
+  it = problem(outline, ["YNYN", "YNNY", "YNYY"])
+  expect pieced_together(it.outline, it.judges, it.views)
+    == Opinion { side: :yes, grounds: [3, 4], judges: [3] }
+}
+
 test "two majorities can overlap" {
   it = problem(heading(0, :any, [point(1), point(2)]), ["YN", "YY", "NY"])
   expect report(it) == ["majority yes: points 1, judges 1 2", "majority yes: points 2, judges 2 3"]

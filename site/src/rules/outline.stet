@@ -49,8 +49,19 @@ pub fn Issue.parts_needed(self, side: Side) -> Int {
   if side == :yes { to_succeed } else { @parts.size - to_succeed + 1 }
 }
 
+// Whether the point with this id is at or under the issue.
+pub spec fn has_point(issue: Issue, id: Int) -> Bool {
+  if issue.parts.is_empty() {
+    issue.id == id
+  } else {
+    any part in issue.parts { has_point(part, id) }
+  }
+}
+
 // The ids of the points at or under this issue, in reading order.
 pub fn Issue.points(self) -> List<Int> {
+  claim every id: Int { result.has(id) == has_point(self, id) }
+
   if @is_point() { [@id] } else { @parts.flat_map(part => part.points()) }
 }
 

@@ -1,8 +1,8 @@
 // A line of reasoning is a set of points that's enough, by itself, to decide an issue for one side.
 import ./meaning { takes, wins }
-import ./outline { Issue }
+import ./outline { Issue, has_point }
 import ./tally { Method }
-import ./views { Side, Views, holds }
+import ./views { Cell, Side, Views, holds }
 
 // Whether a side that won just these points would take the issue.
 pub spec fn suffices(points: [Int], issue: Issue, side: Side) -> Bool {
@@ -17,18 +17,33 @@ pub fn decides(points: [Int], issue: Issue, side: Side) -> Bool {
   issue.parts.count(part => decides(points, part, side)) >= issue.parts_needed(side)
 }
 
-// Those of the points that help to decide the issue. One that's under a heading which the side
-// doesn't take is beside the point.
+// Whether this one of the points helps to decide the issue. One that's under a heading which the
+// side doesn't take is beside the point.
+pub spec fn is_ground(id: Int, points: [Int], issue: Issue, side: Side) -> Bool {
+  claim if result { points.has(id) and has_point(issue, id) }
+
+  if not suffices(points, issue, side) { return false }
+  if issue.parts.is_empty() { return issue.id == id }
+  any part in issue.parts { is_ground(id, points, part, side) }
+}
+
 pub fn grounds_among(points: [Int], issue: Issue, side: Side) -> List<Int> {
+  claim every id: Int { result.has(id) == is_ground(id, points, issue, side) }
+
   if not decides(points, issue, side) { return [] }
   if issue.is_point() { return [issue.id] }
   issue.parts.flat_map(part => grounds_among(points, part, side))
 }
 
 pub fn holds_all(views: Views, judge: Int, points: [Int], side: Side) -> Bool {
-  claim result == every point in points { holds(views, judge, point, side) }
+  claim result == every point in points { views.get(Cell { judge, point }) == side }
 
   points.all(point => holds(views, judge, point, side))
+}
+
+// Whether more than half of the bench is recorded for this side on a point.
+pub spec fn has_majority(point: Int, side: Side, judges: [Int], views: Views) -> Bool {
+  2 * judges.count(judge => views.get(Cell { judge, point }) == side) > judges.size
 }
 
 // If a majority shares one line of reasoning, its side wins on either count. So a split can only
@@ -65,5 +80,43 @@ proof fn shared_reasoning_takes(
     if suffices(grounds, part, side) { takes(part, side, judges, views) }
   } by {
     shared_reasoning_takes(grounds, part, side, judges, views)
+  }
+}
+
+// Leaving out what's beside the point loses nothing.
+pub proof fn grounds_suffice(points: [Int], kept: [Int], issue: Issue, side: Side) {
+  require every id: Int {
+    if is_ground(id, points, issue, side) { kept.has(id) }
+  }
+
+  claim if suffices(points, issue, side) { suffices(kept, issue, side) }
+
+  if suffices(points, issue, side) {
+    prove every part in issue.parts {
+      if suffices(points, part, side) { suffices(kept, part, side) }
+    } by {
+      grounds_suffice(points, kept, part, side)
+    }
+  }
+}
+
+// A side that takes an issue has a line of reasoning in the points that it takes.
+pub proof fn taken_points_suffice(
+  points: [Int],
+  issue: Issue,
+  side: Side,
+  judges: [Int],
+  views: Views,
+) {
+  require every id: Int {
+    if has_point(issue, id) and has_majority(id, side, judges, views) { points.has(id) }
+  }
+
+  claim if takes(issue, side, judges, views) { suffices(points, issue, side) }
+
+  prove every part in issue.parts {
+    if takes(part, side, judges, views) { suffices(points, part, side) }
+  } by {
+    taken_points_suffice(points, part, side, judges, views)
   }
 }

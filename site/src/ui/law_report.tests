@@ -31,6 +31,28 @@ test "a split bench has no majority opinion" {
   ]
 }
 
+test "reasoning can be pieced together that no judge holds" {
+  tab = open_tab("/")
+  enter_views(tab, view_of(1, 7), "n")
+  expect bylines(tab)[..2] == [
+    "Pieced together by issue",
+    "Each of these has its own majority for Okafor, but no judge holds them all.",
+  ]
+  expect tab.count(css(".patchwork li")) == 4 and tab.count(css(".patchwork .joins")) == 0
+  expect tab.name_of(css(".patchwork .seats")) == "0 of 5"
+}
+
+test "a pieced-together ground has a majority without the undecided" {
+  tab = open_tab("/")
+  enter_views(tab, view_of(1, 5), "u")
+  expect tab.texts(css(".patchwork li")) == [
+    "Yes 1 The ferry line owed her a duty of care",
+    "Yes 2.1 The gangway was too dimly lit",
+    "Yes 3.1 It was buried in fine print",
+    "Yes 3.2 She had no other way to cross",
+  ]
+}
+
 test "a third judge on the same ground makes it the majority's" {
   tab = open_tab("/")
   enter_views(tab, view_of(1, 4), "n")
