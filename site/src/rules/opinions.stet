@@ -1,8 +1,9 @@
 // The opinions that a bench would hand down: who shares which line of reasoning.
+import ./common_ground { shared_grounds }
 import ./meaning { wins }
-import ./outline { Issue, has_point }
+import ./outline { Issue }
 import ./reasoning {
-  decides, grounds_among, grounds_suffice, has_majority, holds_all, suffices, taken_points_suffice,
+  is_line, grounds_among, grounds_suffice, has_majority, holds_all, taken_points_suffice,
 }
 import ./tally { majority, winner }
 import ./views { Side, Views, holds }
@@ -10,11 +11,10 @@ import ./views { Side, Views, holds }
 // The grounds are points, and the judges are all those who hold every one of them for this side.
 pub data Opinion { side: Side, grounds: List<Int>, judges: List<Int> }
 
-// The grounds are points of the outline that decide it, and a judge joins just if they're recorded
-// for this side on every one. So nobody joins an opinion that rests on a point they left undecided.
+// The grounds decide the appeal, and a judge joins just if they're recorded for this side on every
+// one. So nobody joins an opinion that rests on a point which they left undecided.
 pub spec fn Opinion.is_sound(self, outline: Issue, bench: [Int], views: Views) -> Bool {
-  suffices(@grounds, outline, @side)
-    and (every point in @grounds { has_point(outline, point) })
+  is_line(@grounds, outline, @side)
     and @judges == bench.filter(judge => holds_all(views, judge, @grounds, @side))
 }
 
@@ -45,19 +45,6 @@ fn opinion_on(grounds: [Int], side: Side, judges: [Int], views: Views) -> Opinio
   Opinion { side, grounds, judges: judges.filter(judge => holds_all(views, judge, grounds, side)) }
 }
 
-// For each group of judges, the grounds that they have in common, if those decide the appeal.
-fn shared_grounds(outline: Issue, side: Side, judges: [Int], views: Views) -> List<List<Int>> {
-  var found = Set<List<Int>>()
-  for judge in judges {
-    for candidate in found.keys() + [outline.points()] {
-      held = candidate.filter(point => holds(views, judge, point, side))
-      if decides(held, outline, side) { found.add(grounds_among(held, outline, side)) }
-    }
-  }
-
-  found.keys()
-}
-
 // The reasoning that the issue-by-issue count pieces together, where each ground has a majority of
 // its own. Its judges are those who hold all of it, and there may be none.
 pub fn pieced_together(outline: Issue, judges: [Int], views: Views) -> Opinion? {
@@ -76,7 +63,9 @@ pub fn pieced_together(outline: Issue, judges: [Int], views: Views) -> Opinion? 
   carried = outline.points().filter(
     point => judges.count(judge => holds(views, judge, point, side)) >= majority(judges.size)
   )
+  prove every point in carried { has_majority(point, side, judges, views) }
   grounds = grounds_among(carried, outline, side)
+  prove every point in grounds { carried.has(point) }
   proof taken_points_suffice(carried, outline, side, judges, views)
   proof grounds_suffice(carried, grounds, outline, side)
   opinion_on(grounds, side, judges, views)

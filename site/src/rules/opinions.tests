@@ -1,4 +1,5 @@
 import ./helpers { Problem, heading, point, problem, random_problem }
+import ./reasoning { decides }
 import ./tally { conclusion }
 
 // Each opinion, as in "dissent yes: points 1 2, judges 1".

@@ -27,6 +27,11 @@ pub spec fn is_ground(id: Int, points: [Int], issue: Issue, side: Side) -> Bool 
   any part in issue.parts { is_ground(id, points, part, side) }
 }
 
+// Whether these points decide the issue, and each of them helps to.
+pub spec fn is_line(points: [Int], issue: Issue, side: Side) -> Bool {
+  suffices(points, issue, side) and every id in points { is_ground(id, points, issue, side) }
+}
+
 pub fn grounds_among(points: [Int], issue: Issue, side: Side) -> List<Int> {
   claim every id: Int { result.has(id) == is_ground(id, points, issue, side) }
 
@@ -83,17 +88,26 @@ proof fn shared_reasoning_takes(
   }
 }
 
-// Leaving out what's beside the point loses nothing.
-pub proof fn grounds_suffice(points: [Int], kept: [Int], issue: Issue, side: Side) {
-  require every id: Int {
+// Whether `kept` has all of the points that help to decide the issue.
+pub spec fn keeps_grounds(kept: [Int], points: [Int], issue: Issue, side: Side) -> Bool {
+  every id: Int {
     if is_ground(id, points, issue, side) { kept.has(id) }
   }
+}
 
+// Leaving out what's beside the point loses nothing.
+pub proof fn grounds_suffice(points: [Int], kept: [Int], issue: Issue, side: Side) {
+  require keeps_grounds(kept, points, issue, side)
   claim if suffices(points, issue, side) { suffices(kept, issue, side) }
+  claim every id: Int {
+    if is_ground(id, points, issue, side) { is_ground(id, kept, issue, side) }
+  }
 
   if suffices(points, issue, side) {
     prove every part in issue.parts {
-      if suffices(points, part, side) { suffices(kept, part, side) }
+      (if suffices(points, part, side) { suffices(kept, part, side) }) and every id: Int {
+        if is_ground(id, points, part, side) { is_ground(id, kept, part, side) }
+      }
     } by {
       grounds_suffice(points, kept, part, side)
     }
