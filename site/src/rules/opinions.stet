@@ -1,9 +1,9 @@
 // The opinions that a bench would hand down: who shares which line of reasoning.
-import ./common_ground { shared_grounds }
+import ./common_ground { shared_grounds, stands_for }
 import ./meaning { wins }
 import ./outline { Issue }
 import ./reasoning {
-  is_line, grounds_among, grounds_suffice, has_majority, holds_all, taken_points_suffice,
+  is_line, grounds_among, grounds_suffice, has_majority, holds_all, suffices, taken_points_suffice,
 }
 import ./tally { majority, winner }
 import ./views { Side, Views, holds }
@@ -18,22 +18,88 @@ pub spec fn Opinion.is_sound(self, outline: Issue, bench: [Int], views: Views) -
     and @judges == bench.filter(judge => holds_all(views, judge, @grounds, @side))
 }
 
+// Whether this judge has joined one of the opinions, and at least `width` judges have in all.
+spec fn joins_one(judge: Int, width: Int, all: [Opinion]) -> Bool {
+  any opinion in all { opinion.judges.has(judge) and opinion.judges.size >= width }
+}
+
 pub type Standing = majority | plurality | concurrence | dissent | separate
 
 // The widest opinions come first. One is left out if it adds no judge, unless it has a majority and
 // adds a ground, as an alternative holding does.
 pub fn opinions(outline: Issue, judges: [Int], views: Views) -> List<Opinion> {
-  var drafts = Side.all.flat_map(
-    side => shared_grounds(outline, side, judges, views)
-      .map(grounds => opinion_on(grounds, side, judges, views))
-  )
+  claim every opinion in result { opinion.is_sound(outline, judges, views) }
+
+  // No agreement is understated. Whatever line of reasoning a judge holds, they're shown in an
+  // opinion that has at least as many judges as hold that line.
+  claim every side: Side {
+    every line: List<Int> {
+      every judge in judges {
+        if suffices(line, outline, side) and holds_all(views, judge, line, side) {
+          joins_one(judge, judges.count(each => holds_all(views, each, line, side)), result)
+        }
+      }
+    }
+  }
+
+  var drafts = drafts_for(:yes, outline, judges, views) + drafts_for(:no, outline, judges, views)
+  spec unsorted = drafts
   drafts.sort_by(draft => (-draft.judges.size, draft.judges[..]))
+  filed = worth_filing(drafts, judges.size)
+  prove every draft in unsorted { drafts.has(draft) }
+  prove every draft in unsorted {
+    every judge in draft.judges { joins_one(judge, draft.judges.size, filed) }
+  }
+
+  filed
+}
+
+fn drafts_for(side: Side, outline: Issue, judges: [Int], views: Views) -> List<Opinion> {
+  claim every draft in result { draft.is_sound(outline, judges, views) }
+  claim every line: List<Int> {
+    every judge in judges {
+      if suffices(line, outline, side) and holds_all(views, judge, line, side) {
+        joins_one(judge, judges.count(each => holds_all(views, each, line, side)), result)
+      }
+    }
+  }
+
+  found = shared_grounds(outline, side, judges, views)
+  drafts = found.map(grounds => opinion_on(grounds, side, judges, views))
+  prove every line: List<Int> {
+    every at, grounds in found {
+      if stands_for(grounds, line, outline, side, judges, views) {
+        drafts[at].judges.size >= judges.count(each => holds_all(views, each, line, side))
+          and every judge in judges {
+            if holds_all(views, judge, line, side) { drafts[at].judges.has(judge) }
+          }
+      }
+    }
+  }
+
+  drafts
+}
+
+fn worth_filing(drafts: [Opinion], bench_size: Size) -> List<Opinion> {
+  proved require every later in 0..drafts.size {
+    every earlier in 0..later { drafts[earlier].judges.size >= drafts[later].judges.size }
+  }
+
+  claim every opinion in result { drafts.has(opinion) }
+  claim every draft in drafts {
+    every judge in draft.judges { joins_one(judge, draft.judges.size, result) }
+  }
 
   var filed = List<Opinion>()
-  for draft in drafts {
+  for at, draft in drafts {
+    invariant every opinion in filed { drafts[..at].has(opinion) }
+    invariant every earlier in drafts[..at] {
+      every judge in earlier.judges { joins_one(judge, earlier.judges.size, filed) }
+    }
+
     adds_a_judge = draft.judges.any(judge => not filed.any(other => other.judges.has(judge)))
     adds_a_ground = draft.grounds.any(point => not filed.any(other => other.grounds.has(point)))
-    if adds_a_judge or (adds_a_ground and draft.judges.size >= majority(judges.size)) {
+    if adds_a_judge or (adds_a_ground and draft.judges.size >= majority(bench_size)) {
       filed.push(draft)
     }
   }
@@ -80,6 +146,10 @@ pub fn Opinion.standing(
   bench_size: Size,
 ) -> Standing {
   claim (result == :majority) == (2 * @judges.size > bench_size)
+  claim if result != :majority {
+    (result == :separate) == (result_by_judge is none)
+      and (result == :dissent) == (result_by_judge is some(winning) and winning != @side)
+  }
 
   if @judges.size >= majority(bench_size) { return :majority }
   winning_side = result_by_judge else return :separate

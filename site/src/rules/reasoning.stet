@@ -51,6 +51,14 @@ pub spec fn has_majority(point: Int, side: Side, judges: [Int], views: Views) ->
   2 * judges.count(judge => views.get(Cell { judge, point }) == side) > judges.size
 }
 
+// Whether some line of reasoning for this side is held, all of it, by more than half of the bench.
+pub spec fn commands_majority(issue: Issue, side: Side, judges: [Int], views: Views) -> Bool {
+  any line: List<Int> {
+    suffices(line, issue, side)
+      and 2 * judges.count(judge => holds_all(views, judge, line, side)) > judges.size
+  }
+}
+
 // If a majority shares one line of reasoning, its side wins on either count. So a split can only
 // happen where no reasoning commands a majority.
 pub proof fn shared_reasoning_wins_both_counts(
