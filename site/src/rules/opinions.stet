@@ -19,8 +19,26 @@ pub spec fn Opinion.is_sound(self, outline: Issue, bench: [Int], views: Views) -
 }
 
 // Whether this judge has joined one of the opinions, and at least `width` judges have in all.
-spec fn joins_one(judge: Int, width: Int, all: [Opinion]) -> Bool {
+pub spec fn joins_one(judge: Int, width: Int, all: [Opinion]) -> Bool {
   any opinion in all { opinion.judges.has(judge) and opinion.judges.size >= width }
+}
+
+// Whatever line of reasoning a judge holds for this side, they're shown in an opinion that has at
+// least as many judges as hold that line.
+pub spec fn understates_nothing(
+  all: [Opinion],
+  side: Side,
+  outline: Issue,
+  judges: [Int],
+  views: Views,
+) -> Bool {
+  every line: List<Int> {
+    every judge in judges {
+      if suffices(line, outline, side) and holds_all(views, judge, line, side) {
+        joins_one(judge, judges.count(each => holds_all(views, each, line, side)), all)
+      }
+    }
+  }
 }
 
 pub type Standing = majority | plurality | concurrence | dissent | separate
@@ -29,18 +47,7 @@ pub type Standing = majority | plurality | concurrence | dissent | separate
 // adds a ground, as an alternative holding does.
 pub fn opinions(outline: Issue, judges: [Int], views: Views) -> List<Opinion> {
   claim every opinion in result { opinion.is_sound(outline, judges, views) }
-
-  // No agreement is understated. Whatever line of reasoning a judge holds, they're shown in an
-  // opinion that has at least as many judges as hold that line.
-  claim every side: Side {
-    every line: List<Int> {
-      every judge in judges {
-        if suffices(line, outline, side) and holds_all(views, judge, line, side) {
-          joins_one(judge, judges.count(each => holds_all(views, each, line, side)), result)
-        }
-      }
-    }
-  }
+  claim every side: Side { understates_nothing(result, side, outline, judges, views) }
 
   var drafts = drafts_for(:yes, outline, judges, views) + drafts_for(:no, outline, judges, views)
   spec unsorted = drafts
@@ -56,13 +63,7 @@ pub fn opinions(outline: Issue, judges: [Int], views: Views) -> List<Opinion> {
 
 fn drafts_for(side: Side, outline: Issue, judges: [Int], views: Views) -> List<Opinion> {
   claim every draft in result { draft.is_sound(outline, judges, views) }
-  claim every line: List<Int> {
-    every judge in judges {
-      if suffices(line, outline, side) and holds_all(views, judge, line, side) {
-        joins_one(judge, judges.count(each => holds_all(views, each, line, side)), result)
-      }
-    }
-  }
+  claim understates_nothing(result, side, outline, judges, views)
 
   found = shared_grounds(outline, side, judges, views)
   drafts = found.map(grounds => opinion_on(grounds, side, judges, views))

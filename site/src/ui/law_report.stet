@@ -1,6 +1,7 @@
 // Which reasoning commands a majority, told as the opinions that the bench would hand down.
 import ../desk
-import ../rules/opinions { Opinion, Standing, opinions, pieced_together }
+import ../rules/opinions { Opinion, Standing }
+import ../rules/report { report_on }
 import ../rules/tally
 import ../wording
 import ./citation { Citation }
@@ -14,20 +15,12 @@ table standing_name(standing: Standing) -> Str {
 }
 
 pub view LawReport() {
-  live all = opinions(desk.appeal.outline, desk.judges, desk.appeal.views)
-  live result = desk.appeal.winner(:by_judge)
-  live ranked = @all
-    .map(each => (each.standing(@all, @result, desk.judges.size), each))
-    .sorted_by(((standing, _)) => Int(standing))
-  live majority_side = @ranked
-    .first_where(((standing, _)) => standing == :majority)
-    .map(((_, opinion)) => opinion.side)
-  live silent = desk.judges.filter(judge => not @all.any(each => each.judges.has(judge)))
+  live report = report_on(desk.appeal)
 
   <section class="report" aria-labelledby="report-title">
     <header>
       <h2 id="report-title">
-        if @majority_side is some(side) {
+        if @report.majority_side is some(side) {
           "Reasoning for {wording.party(desk.appeal, side)} commands a majority"
         } else {
           "No line of reasoning commands a majority"
@@ -38,8 +31,9 @@ pub view LawReport() {
       </p>
     </header>
     <div class="opinions">
-      if @majority_side is none { <Patchwork/> }
-      for at, (standing, opinion) in @ranked key at {
+      if @report.patchwork is some(opinion) { <Patchwork opinion={opinion}/> }
+      for at, filing in @report.filings key at {
+        (standing, opinion) = (filing.standing, filing.opinion)
         <OpinionCard
           title={standing_name(standing)}
           opinion={opinion}
@@ -49,8 +43,8 @@ pub view LawReport() {
         </OpinionCard>
       }
     </div>
-    if not @silent.is_empty() {
-      <p class="silent">"Too undecided to join an opinion: {names(@silent)}."</p>
+    if not @report.silent.is_empty() {
+      <p class="silent">"Too undecided to join an opinion: {names(@report.silent)}."</p>
     }
   </section>
 }
@@ -60,8 +54,7 @@ fn names(judges: [Int]) -> Text {
 }
 
 // The issue-by-issue count can rest on reasoning that few of the judges, or none, would sign.
-view Patchwork() {
-  opinion = pieced_together(desk.appeal.outline, desk.judges, desk.appeal.views) else return
+view Patchwork(opinion: Opinion) {
   holders = if opinion.judges.is_empty() {
     "no judge holds"
   } else {

@@ -1,5 +1,5 @@
 import test_tabs { BrowserTab, css, open_tab }
-import ../helpers { enter_views, view_of }
+import ../helpers { enter_views, from_docket, view_of, winners }
 
 with test_tabs
 
@@ -73,4 +73,21 @@ test "a judge whose views leave the appeal open joins no opinion" {
   enter_views(tab, view_of(3, 4), "u")
   expect tab.texts(css(".silent")) == ["Too undecided to join an opinion: Castillo."]
   expect not tab.has_text(css(".opinions"), "Castillo")
+}
+
+test "both counts can agree without any reasoning that commands a majority" {
+  tab = open_tab("/")
+  enter_views(tab, view_of(3, 5), "y")
+  expect winners(tab) == ["Okafor wins", "Okafor wins"]
+  expect tab.is_visible("No line of reasoning commands a majority")
+  expect tab.count(css(".opinion-majority")) == 0 and tab.count(css(".patchwork")) == 1
+}
+
+test "the headline can name the appellant, and says how many judges that takes" {
+  tab = open_tab("/")
+  from_docket(tab, "Vance")
+  expect tab.is_visible("Reasoning for Vance commands a majority")
+  expect tab.has_text(css(".report > header p"), "the same 5 of 9 judges hold")
+  expect bylines(tab)[..2] == ["Majority opinion", "Ito, Joshi, Kerr, Lund and Moss, for Vance"]
+  expect tab.name_of(css(".opinion-majority .seats")) == "5 of 9"
 }
