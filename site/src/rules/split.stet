@@ -18,26 +18,63 @@ pub fn find_split(outline: Issue, judges: [Int], views: Views) -> Views? {
   require not judges.is_empty()
   claim if result is some(found) { is_split(outline, judges, found) }
 
-  var candidates = List<Views>()
-  for side in Side.all {
-    // Reversing one count is often all that it takes.
-    for method in Method.all {
-      candidates.push(
-        with_changes(views, fewest_changes(method, outline, side, judges, views), side)
-      )
-    }
+  // It takes nobody's view away, so `changed_cells` has all that it changes.
+  claim if result is some(found) { undecides_nobody(views, found) }
 
-    if staged_split(outline, side, judges, views) is some(staged) {
-      candidates.push(without_needless_changes(staged, outline, judges, views))
+  // Of the splits that it tries, it takes one with the fewest changes.
+  claim every tried in candidates(outline, judges, views) {
+    if is_split(outline, judges, tried) {
+      result is some(found) and distance(views, found) <= distance(views, tried)
     }
   }
 
-  splits = candidates.filter(candidate => is_split(outline, judges, candidate))
+  splits = candidates(outline, judges, views).filter(tried => is_split(outline, judges, tried))
   splits.min_by(split => changed_cells(views, split).size)
+}
+
+spec fn undecides_nobody(before: Views, after: Views) -> Bool {
+  every cell: Cell {
+    if before.has(cell) { after.has(cell) }
+  }
+}
+
+spec fn distance(before: Views, after: Views) -> Int {
+  after.keys().count(cell => after.get(cell) != before.get(cell))
+}
+
+fn candidates(outline: Issue, judges: [Int], views: Views) -> List<Views> {
+  require not judges.is_empty()
+  claim every tried in result { undecides_nobody(views, tried) }
+
+  // Reversing one count is often all that it takes, so each suggestion is tried.
+  claim every side: Side {
+    every method: Method {
+      result.has(with_changes(views, fewest_changes(method, outline, side, judges, views), side))
+    }
+  }
+
+  var tried = List<Views>()
+  for side in Side.all {
+    for method in Method.all {
+      tried.push(with_changes(views, fewest_changes(method, outline, side, judges, views), side))
+    }
+
+    if staged_split(outline, side, judges, views) is some(staged) {
+      tried.push(without_needless_changes(staged, outline, judges, views))
+    }
+  }
+
+  tried
 }
 
 // The views that `after` records differently from `before`.
 pub fn changed_cells(before: Views, after: Views) -> List<Cell> {
+  claim every cell: Cell {
+    result.has(cell) == (after.has(cell) and after.get(cell) != before.get(cell))
+  }
+
+  claim result.size == distance(before, after)
+
   after.keys().filter(cell => after.get(cell) != before.get(cell))
 }
 
@@ -57,6 +94,8 @@ fn has_room(line: [Int], bench_size: Size) -> Bool {
 // Gives `side` the issue-by-issue count along its longest line, and has a majority of the judges
 // each reject one point of that line and everything outside it.
 fn staged_split(outline: Issue, side: Side, judges: [Int], views: Views) -> Views? {
+  claim if result is some(staged) { undecides_nobody(views, staged) }
+
   line = longest_line(outline, side)
   if not has_room(line, judges.size) { return none }
 
@@ -80,6 +119,8 @@ fn staged_split(outline: Issue, side: Side, judges: [Int], views: Views) -> View
 
 // Puts back each of the original views that the split can do without.
 fn without_needless_changes(split: Views, outline: Issue, judges: [Int], original: Views) -> Views {
+  claim if undecides_nobody(original, split) { undecides_nobody(original, result) }
+
   var kept = copy split
   for cell in changed_cells(original, split) {
     record(edit kept, cell, original.get(cell))

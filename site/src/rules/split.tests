@@ -11,6 +11,22 @@ test "a bench that's one view from a split is split by one view" {
   expect changes_to_split(problem(outline, ["YY", "YN", "NY"])) == 0
 }
 
+// The last judge need only give up the first point and the third. A split that gives the count by
+// issue to the other side takes more, and is tried first in one of these and last in the other.
+test "of the splits that are tried, the nearest is taken" {
+  outline = heading(0, :at_least(2), [point(1), point(2), point(3)])
+  expect changes_to_split(problem(outline, ["YYN", "NYY", "YYY"])) == 2
+  expect changes_to_split(problem(outline, ["NNY", "YNN", "NNN"])) == 2
+}
+
+test "a split changes only views in the table, and none if it's there already" (seed: u64) {
+  it = random_problem(seed, 40)
+  found = find_split(it.outline, it.judges, it.views) else return
+  changed = it.cells().filter(cell => found.get(cell) != it.views.get(cell))
+  expect Set.of(changed_cells(it.views, found)) == Set.of(changed)
+  expect find_split(it.outline, it.judges, found) == found
+}
+
 test "one point, or one or two judges, can't be split" {
   pair = heading(0, :all, [point(1), point(2)])
   expect not can_split(point(1), 9)
