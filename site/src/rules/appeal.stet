@@ -19,6 +19,8 @@ pub type Bench = List<Judge> where is_sound_bench(it), "must be 1 to 9 judges wi
 pub type Outline = Issue where is_sound_outline(it), "must be a small outline with different ids"
 
 fn is_sound_bench(judges: [Judge]) -> Bool {
+  claim result == (1 <= judges.size <= max_judges and judges.all_distinct(judge => judge.id))
+
   1 <= judges.size <= max_judges and Set.of(judges.map(judge => judge.id)).size == judges.size
 }
 

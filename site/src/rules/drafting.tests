@@ -1,6 +1,5 @@
 import ../examples
-import ./appeal { max_depth, max_issues, max_judges }
-import ./views { Cell }
+import ./appeal { max_depth, max_issues }
 
 // The ids, nested as in "1(2 3(4 5))".
 fn shape(issue: Issue) -> Text {

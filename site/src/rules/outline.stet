@@ -65,13 +65,25 @@ pub fn Issue.points(self) -> List<Int> {
   if @is_point() { [@id] } else { @parts.flat_map(part => part.points()) }
 }
 
+// Whether the point or heading with this id is at or under the issue.
+pub spec fn has_issue(issue: Issue, id: Int) -> Bool {
+  issue.id == id or any part in issue.parts { has_issue(part, id) }
+}
+
 // An issue's place in the outline. The number is like "2.1", and the whole appeal's is empty.
 pub data Line { id: Int, number: Text, depth: Int, title: Text }
 
 // This issue and all those under it, in reading order.
 pub fn Issue.lines(self, number: Str = "", depth: Int = 0) -> List<Line> {
+  claim every id: Int { result.any(line => line.id == id) == has_issue(self, id) }
+
   var lines: List<Line> = [Line { id: @id, number, depth, title: @title }]
   for at, part in @parts {
+    invariant every id: Int {
+      lines.any(line => line.id == id)
+        == (@id == id or any earlier in @parts[..at] { has_issue(earlier, id) })
+    }
+
     lines.append(part.lines(if depth == 0 { "{at + 1}" } else { "{number}.{at + 1}" }, depth + 1))
   }
 
@@ -79,6 +91,9 @@ pub fn Issue.lines(self, number: Str = "", depth: Int = 0) -> List<Line> {
 }
 
 pub fn Issue.find(self, id: Int) -> read Issue? {
+  claim (result is not none) == has_issue(self, id)
+  claim if result is some(found) { found.id == id }
+
   if @id == id { return self }
   for part in @parts {
     if part.find(id) is some(found) { return found }
