@@ -2,7 +2,7 @@
 // read.
 import json { Json }
 import ./meaning { wins }
-import ./outline { Issue }
+import ./outline { Issue, uses_of }
 import ./tally { Method }
 import ./views { Side, Views }
 
@@ -25,6 +25,8 @@ fn is_sound_bench(judges: [Judge]) -> Bool {
 }
 
 fn is_sound_outline(outline: Issue) -> Bool {
+  claim if result { every id: Int { uses_of(outline, id) <= 1 } }
+
   lines = outline.lines()
   lines.size <= max_issues
     and lines.all(line => line.depth <= max_depth)

@@ -1,5 +1,6 @@
 import ../examples
 import ./appeal { max_depth, max_issues }
+import ./views { Side }
 
 // The ids, nested as in "1(2 3(4 5))".
 fn shape(issue: Issue) -> Text {
@@ -74,4 +75,109 @@ test "no moves lose or repeat an issue, or change a view" (moves: List<(SomeId, 
   for (id, parent, before) in moves { _ = move_issue(edit appeal, id, Place { parent, before }) }
   expect appeal.outline.lines().map(line => line.id).sorted() == [1, 2, 3, 4, 5, 6, 7, 8, 9]
   expect appeal.views == examples.ferry().views
+}
+
+// The outline as a flat list, where the parts of a heading come in their order.
+data Row { id: Int, parent: Int?, title: Text, rule: Rule }
+
+fn rows_of(issue: Issue, parent: Int? = none) -> List<Row> {
+  [Row { id: issue.id, parent, title: issue.title, rule: issue.rule }]
+    + issue.parts.flat_map(part => rows_of(part, issue.id))
+}
+
+data Model { rows: List<Row>, judges: List<Int>, views: List<(Cell, Side)> }
+
+fn Model.has_row(self, id: Int) -> Bool { @rows.any(row => row.id == id) }
+
+// This row's id, and then those of the headings above it.
+fn Model.path(self, id: Int) -> List<Int> {
+  row = @rows.first_where(each => each.id == id) else return []
+  if row.parent is some(parent) { [id] + @path(parent) } else { [id] }
+}
+
+fn Model.put(edit self, row: Row, before: Int?) {
+  @rows.retain(other => other.id != row.id)
+  at = @rows.find_where(other => other.parent == row.parent and before == other.id)
+  @rows.insert(at else @rows.size, row)
+}
+
+type Edit =
+  | add(SomeId, SomeId?)
+  | remove(SomeId)
+  | move(SomeId, SomeId, SomeId?)
+  | reword(SomeId)
+  | need(SomeId, Rule)
+  | seat
+  | unseat(SomeId)
+  | vote(SomeId, SomeId, Side)
+
+// Makes an edit in both, and says whether they agreed about allowing it.
+fn make(edit appeal: Appeal, edit model: Model, step: Edit) -> Bool {
+  match step {
+    :add(parent, before) => {
+      has_room = model.has_row(parent) and model.path(parent).size <= 8 and model.rows.size < 100
+      id = add_point(edit appeal, Place { parent, before }) else return not has_room
+      if model.has_row(id) or not has_room { return false }
+      model.put(Row { id, parent, title: "", rule: :all }, before)
+    }
+    :remove(id) => {
+      remove_issue(edit appeal, id)
+      if id != 1 {
+        model.rows = model.rows.filter(row => not model.path(row.id).has(id))
+      }
+    }
+    :move(id, parent, before) => {
+      var moved = copy model
+      is_possible = model.has_row(id) and model.has_row(parent) and not model.path(parent).has(id)
+      if is_possible and model.rows.first_where(each => each.id == id) is some(row) {
+        moved.put(Row { ..row, parent }, before)
+      }
+
+      is_allowed = is_possible and moved.rows.all(row => moved.path(row.id).size <= 9)
+      if is_allowed { model = moved }
+      return move_issue(edit appeal, id, Place { parent, before }) == is_allowed
+    }
+    :reword(id) => {
+      retitle(edit appeal, id, "Reworded")
+      for edit row in model.rows {
+        if row.id == id { row.title = "Reworded" }
+      }
+    }
+    :need(id, rule) => {
+      set_rule(edit appeal, id, rule)
+      for edit row in model.rows {
+        if row.id == id { row.rule = rule }
+      }
+    }
+    :seat => if add_judge(edit appeal) is some(id) { model.judges.push(id) }
+    :unseat(id) => {
+      remove_judge(edit appeal, id)
+      if model.judges.size > 1 { model.judges.retain(judge => judge != id) }
+    }
+    :vote(judge, point, side) => if model.judges.has(judge) and model.has_row(point) {
+      appeal.views[Cell { judge, point }] = side
+      model.views.retain(((cell, _)) => cell != Cell { judge, point })
+      model.views.push((Cell { judge, point }, side))
+    }
+  }
+
+  model.views =
+    model.views.filter(((cell, _)) => model.judges.has(cell.judge) and model.has_row(cell.point))
+  true
+}
+
+test "any run of edits does what it would to a flat list" (steps: List<Edit>) {
+  var appeal = examples.ferry()
+  var model = Model {
+    rows: rows_of(appeal.outline),
+    judges: [1, 2, 3, 4, 5],
+    views: appeal.views.map((cell, side) => (cell, side)),
+  }
+
+  for step in steps {
+    expect make(edit appeal, edit model, step)
+    expect rows_of(appeal.outline).sorted_by(row => row.parent else 0)
+      == model.rows.sorted_by(row => row.parent else 0)
+    expect appeal.judges() == model.judges and appeal.views == Map.of(model.views, view => view)
+  }
 }

@@ -70,18 +70,28 @@ pub spec fn has_issue(issue: Issue, id: Int) -> Bool {
   issue.id == id or any part in issue.parts { has_issue(part, id) }
 }
 
+// How many of the issues at or under this one have the id.
+pub spec fn uses_of(issue: Issue, id: Int) -> Int {
+  Int(issue.id == id) + issue.parts.sum(part => uses_of(part, id))
+}
+
 // An issue's place in the outline. The number is like "2.1", and the whole appeal's is empty.
 pub data Line { id: Int, number: Text, depth: Int, title: Text }
 
 // This issue and all those under it, in reading order.
 pub fn Issue.lines(self, number: Str = "", depth: Int = 0) -> List<Line> {
   claim every id: Int { result.any(line => line.id == id) == has_issue(self, id) }
+  claim every id: Int { result.count(line => line.id == id) == uses_of(self, id) }
 
   var lines: List<Line> = [Line { id: @id, number, depth, title: @title }]
   for at, part in @parts {
     invariant every id: Int {
       lines.any(line => line.id == id)
         == (@id == id or any earlier in @parts[..at] { has_issue(earlier, id) })
+    }
+
+    invariant every id: Int {
+      lines.count(line => line.id == id) == Int(@id == id) + @parts[..at].sum(earlier => uses_of(earlier, id))
     }
 
     lines.append(part.lines(if depth == 0 { "{at + 1}" } else { "{number}.{at + 1}" }, depth + 1))
