@@ -14,6 +14,9 @@ import ./ui/top_bar { TopBar }
 import ./ui/verdict { Verdict }
 import ./wording
 
+// Undo can't bring back a deleted appeal, so none is deleted without asking.
+claim before desk.delete(_) { dialog.confirm returned true }
+
 type Command = undo | redo
 
 const commands: List<shortcuts.Command<Command>> = [

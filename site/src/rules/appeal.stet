@@ -25,7 +25,9 @@ fn is_sound_bench(judges: [Judge]) -> Bool {
 }
 
 fn is_sound_outline(outline: Issue) -> Bool {
-  claim if result { every id: Int { uses_of(outline, id) <= 1 } }
+  claim if result {
+    every id: Int { uses_of(outline, id) <= 1 }
+  }
 
   lines = outline.lines()
   lines.size <= max_issues

@@ -16,10 +16,18 @@ pub fn Docket.of(appeals: [Appeal]) -> Docket {
 
 // The entry with this id, or the first if that one has gone.
 pub fn Docket.entry(self, id: Int) -> read Entry {
+  claim @entries.has(result) and (result.id == id) == @entries.any(entry => entry.id == id)
+
   @entries.first_where(entry => entry.id == id) else @entries[0]
 }
 
 pub fn Docket.add(edit self, take appeal: Appeal) -> Int {
+  // It goes last, under an id of its own, and no appeal is written over.
+  claim every entry in old @entries { entry.id != result }
+  claim identical(@entries, old @entries + [Entry { id: result, appeal: old appeal }])
+
+  // If the browser's storage was cleared, `put` may have brought back an id that's yet to be given.
+  while @entries.any(entry => entry.id == @next_id) { @next_id += 1 }
   id = @next_id
   @put(id, appeal)
   @next_id += 1
@@ -28,6 +36,11 @@ pub fn Docket.add(edit self, take appeal: Appeal) -> Int {
 
 // If another tab has just deleted the appeal, this brings it back, so that no edit is lost.
 pub fn Docket.put(edit self, id: Int, take appeal: Appeal) {
+  claim identical(@entry(id), Entry { id, appeal: old appeal })
+  claim every at, entry in old @entries {
+    entry.id == id or (at < @entries.size and identical(@entries[at], entry))
+  }
+
   if @entries.find_where(entry => entry.id == id) is some(at) {
     @entries[at].appeal = appeal
   } else {
@@ -36,6 +49,11 @@ pub fn Docket.put(edit self, id: Int, take appeal: Appeal) {
 }
 
 pub fn Docket.remove(edit self, id: Int) {
+  claim every entry in @entries { entry.id != id }
+  claim if (old @entries).any(entry => entry.id != id) {
+    identical(@entries, (old @entries).filter(entry => entry.id != id))
+  }
+
   if @entries.all(entry => entry.id == id) { _ = @add(Appeal.blank()) }
   @entries = @entries.filter(entry => entry.id != id)
 }
