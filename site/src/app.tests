@@ -1,10 +1,14 @@
 import random
-import test_tabs { css, open_tab }
+import test_tabs { BrowserTab, css, open_tab }
 import ./helpers { from_docket, rows, winners }
 import ./rules/appeal { Appeal, Judge }
 import ./rules/exchange { to_link_code }
+import ./rules/helpers as problems
 import ./rules/outline { Issue }
-import ./rules/views { Cell, Views }
+import ./rules/report { report_on }
+import ./rules/suggestion { suggestions }
+import ./rules/tally { Method }
+import ./rules/views { Cell, Side, Views }
 
 with test_tabs
 
@@ -70,6 +74,98 @@ test "the largest appeal is shown whole, and can be reversed and split" {
   tab.click("Undo")
   tab.click("Split the counts")
   expect tab.is_visible("The counts split")
+}
+
+// The proofs stop at the rules, so these read back what the page makes of them. The judges sit in
+// the reverse of their ids' order, so that a seat can't pass for an id.
+fn random_appeal(seed: Int) -> Appeal {
+  it = problems.random_problem(u64(seed), 24)
+  bench = it.judges.reversed().map(id => Judge { id, name: "J{id}" })
+  Appeal { appellant: "Ames", respondent: "Rao", outline: it.outline, bench, views: it.views }
+}
+
+fn party(side: Side) -> Str {
+  if side == :yes { "Ames" } else { "Rao" }
+}
+
+fn marked(side: Side?, neither: Str) -> Str {
+  if side is none { neither } else if side == :yes { "Yes" } else { "No" }
+}
+
+fn expect_table(tab: BrowserTab, appeal: Appeal) {
+  (lines, judges, views) = (appeal.outline.lines(), appeal.judges(), appeal.views)
+  issues = (lines[1..] + lines[..1]).filter_map(line => copy appeal.outline.find(line.id))
+  expect tab.texts(css(".tally :is(.view, .finding)"))
+    == issues.flat_map(issue => judges.map(judge => {
+      "{marked(tally.conclusion(issue, judge, views), if issue.is_point() { "?" } else { "Open" })}"
+    }))
+
+  expect tab.texts(css(".tally .result")) == issues.flat_map(issue => Method.all.map(method => {
+    conclusions = judges.map(judge => tally.conclusion(issue, judge, views))
+    made_out = issue.parts.count(part => tally.winner(:by_issue, part, judges, views) == :yes)
+    figures = if method == :by_issue and not issue.is_point() {
+      "{made_out} of {issue.parts.size}"
+    } else {
+      "{conclusions.count(side => side == :yes)}–{conclusions.count(side => side == :no)}"
+    }
+
+    "{marked(tally.winner(method, issue, judges, views), "Open")} {figures}"
+  }))
+}
+
+fn expect_verdict(tab: BrowserTab, appeal: Appeal) {
+  results = Method.all.map(method => appeal.winner(method))
+  expect winners(tab)
+    == results.map(result => if result is some(side) { "{party(side)} wins" } else { "No winner" })
+  headline = match results.count(result => result is none) {
+    2 => "No result yet"
+    1 => "One count is open"
+    else => if results[0] == results[1] { "The counts agree" } else { "The counts split" }
+  }
+
+  expect tab.texts(css(".accord h2")) == [headline]
+}
+
+fn expect_report(tab: BrowserTab, appeal: Appeal) {
+  it = report_on(appeal)
+  headline = if it.majority_side is some(side) {
+    "Reasoning for {party(side)}"
+  } else {
+    "No line of reasoning"
+  }
+
+  expect tab.texts(css("#report-title")) == ["{headline} commands a majority"]
+
+  cards = [it.patchwork].filter_map(each => each) + it.filings.map(each => each.opinion)
+  expect tab.texts(css(".opinion li > b"))
+    == cards.flat_map(card => card.grounds.map(_ => "{marked(card.side, "")}"))
+  expect tab.count(css(".opinion .joins")) == cards.sum(card => card.judges.size)
+  expect tab.count(css(".silent")) == min(it.silent.size, 1)
+}
+
+test "on any appeal, the page shows the rules' answers and each Apply keeps its word" {
+  set_time_limit(120s)
+  for seed in 0..24 {
+    appeal = random_appeal(seed)
+    tab = open_tab("/#appeal={to_link_code(appeal)}", browser: "reader {seed}")
+    expect_table(tab, appeal)
+    expect_verdict(tab, appeal)
+    expect_report(tab, appeal)
+
+    offers = Method.all.flat_map(method => suggestions(appeal, method))
+    expect tab.count(css(".suggestion")) == offers.size
+    for offer in offers {
+      count = if offer.method == :by_judge { "judge by judge" } else { "issue by issue" }
+      tab.click("Apply for {party(offer.side)}, {count}")
+      expect winners(tab)[Int(offer.method)] == "{party(offer.side)} wins"
+      expect tab.count(css(".view.changed")) == offer.changes.size
+      expect_table(tab, offer.applied)
+      expect_verdict(tab, offer.applied)
+      tab.click("Undo")
+    }
+
+    tab.close()
+  }
 }
 
 test "random use never breaks the page" {
