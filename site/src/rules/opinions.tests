@@ -59,6 +59,23 @@ test "the widest opinion on the winning side is a plurality, and an undecided ju
   ]
 }
 
+test "a dissent that's as wide doesn't stop a plurality" {
+  it = problem(heading(0, :any, [point(1), point(2)]), ["YN", "YN", "NY", "NN", "NN"])
+  expect report(it) == [
+    "plurality yes: points 1, judges 1 2",
+    "dissent no: points 1 2, judges 4 5",
+    "concurrence yes: points 2, judges 3",
+  ]
+}
+
+test "an opinion that adds no judge is left out, unless it's a majority's and adds a ground" {
+  outline = heading(0, :any, [point(1), point(2)])
+  expect report(problem(outline, ["YY", "YN", "--", "--", "--"]))
+    == ["separate yes: points 1, judges 1 2"]
+  expect report(problem(outline, ["YY", "YY", "YY", "YN", "NY"]))
+    == ["majority yes: points 1, judges 1 2 3 4", "majority yes: points 2, judges 1 2 3 5"]
+}
+
 test "a point under a heading that's lost isn't a ground" {
   outline = heading(0, :any, [heading(4, :all, [point(1), point(2)]), point(3)])
   expect report(problem(outline, ["YNY"])) == ["majority yes: points 3, judges 1"]

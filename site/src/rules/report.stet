@@ -50,6 +50,15 @@ pub fn report_on(appeal: Appeal) -> Report {
       and (each.standing == :majority) == (2 * each.opinion.judges.size > judges.size)
   }
 
+  // The other opinions are named by the count by judge.
+  claim every each in result.filings {
+    if each.standing != :majority {
+      (each.standing == :separate) == (appeal.winner(:by_judge) is none)
+        and (each.standing == :dissent)
+          == (appeal.winner(:by_judge) is some(winning) and winning != each.opinion.side)
+    }
+  }
+
   claim (result.patchwork is not none)
     == (result.majority_side is none and appeal.winner(:by_issue) is not none)
   claim if result.patchwork is some(opinion) {

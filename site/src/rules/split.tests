@@ -19,6 +19,11 @@ test "of the splits that are tried, the nearest is taken" {
   expect changes_to_split(problem(outline, ["NNY", "YNN", "NNN"])) == 2
 }
 
+test "a split leaves alone the views that it doesn't need" {
+  outline = heading(0, :all, [point(1), point(2), heading(5, :any, [point(3), point(4)])])
+  expect changes_to_split(problem(outline, ["YYYY", "YYYY", "YYYY"])) == 2
+}
+
 test "a split changes only views in the table, and none if it's there already" (seed: u64) {
   it = random_problem(seed, 40)
   found = find_split(it.outline, it.judges, it.views) else return

@@ -23,6 +23,7 @@ test "a split bench has no majority opinion" {
   expect tab.texts(css(".opinion-plurality li"))
     == ["No 2.1 The gangway was too dimly lit", "No 2.2 The crew should have warned of the swell"]
   expect tab.count(css(".opinion-plurality .joins")) == 2
+  expect tab.count(css(".opinion-plurality .joins:is(:nth-child(3), :nth-child(4))")) == 2
   expect tab.texts(css(".patchwork li")) == [
     "Yes 1 The ferry line owed her a duty of care",
     "Yes 2.1 The gangway was too dimly lit",
@@ -90,4 +91,22 @@ test "the headline can name the appellant, and says how many judges that takes" 
   expect tab.has_text(css(".report > header p"), "the same 5 of 9 judges hold")
   expect bylines(tab)[..2] == ["Majority opinion", "Ito, Joshi, Kerr, Lund and Moss, for Vance"]
   expect tab.name_of(css(".opinion-majority .seats")) == "5 of 9"
+}
+
+test "with no winner by judge, opinions are separate, and the respondent's can be pieced together" {
+  tab = open_tab("/")
+  from_docket(tab, "Marsh")
+  tab.click("Edit the outline")
+  tab.type(css("#rule"), "Any one of its parts")
+  tab.click("Views and counts")
+  enter_views(tab, view_of(1, 2), "nnynnu")
+  expect winners(tab) == ["No winner", "Lindqvist wins"]
+  expect bylines(tab) == [
+    "Pieced together by issue",
+    "Each of these has its own majority for Lindqvist, but only Ferro would sign them all.",
+    "Separate opinion",
+    "Ferro, for Lindqvist",
+    "Separate opinion",
+    "Gill, for Marsh",
+  ]
 }
