@@ -44,6 +44,39 @@ test "Undo and Redo step through changes, but not into another appeal" {
   expect tab.is_disabled("Undo") and tab.is_disabled("Redo")
 }
 
+test "Undo can't put a deleted appeal in the place of another" {
+  tab = open_tab("/")
+  tab.click(view_of(1, 2))
+  delete_open(tab)
+  expect case_name(tab) == "Marsh v. Lindqvist" and tab.is_disabled("Undo")
+}
+
+test "typing is a step of its own in each field, and after any other change" {
+  tab = open_tab("/")
+  tab.click("Parties and judges")
+  tab.type(css("#appellant"), "Ng")
+  tab.type(css("#respondent"), "Ruiz")
+  tab.click("Add a judge")
+  tab.type(css("#respondent"), "Sato")
+  tab.click("Undo")
+  expect case_name(tab) == "Ng v. Ruiz" and tab.is_visible("Name of judge 6")
+  for _ in 0..2 { tab.click("Undo") }
+  expect case_name(tab) == "Ng v. Harbor Ferries"
+}
+
+test "Redo has two shortcuts, and the Y in one of them isn't taken for a view" {
+  tab = open_tab("/")
+  tab.click(view_of(1, 2))
+  changed = rows(tab)
+  tab.focus(view_of(5, 2))
+  for keys in ["ctrl+y", "ctrl+shift+z"] {
+    tab.press("ctrl+z")
+    expect rows(tab) != changed
+    tab.press(keys)
+    expect rows(tab) == changed
+  }
+}
+
 test "a copy is changed without its original" {
   tab = open_tab("/")
   before = rows(tab)

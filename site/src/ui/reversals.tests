@@ -24,6 +24,8 @@ test "applying a suggestion reverses its count, and marks the view that changed"
   expect tab.attribute(css(".view.changed"), "id") == "view-3-4"
   tab.click("Apply for Harbor Ferries, issue by issue")
   expect winners(tab)[1] == "Harbor Ferries wins"
+  tab.click("Undo")
+  expect tab.count(css(".view.changed")) == 0
 }
 
 test "a double click applies a suggestion once" {
@@ -38,6 +40,15 @@ test "pointing at a suggestion marks its views in the table" {
   expect tab.attribute(css(".view.marked"), "id") == "view-1-4"
   tab.hover(css("h1"))
   expect tab.count(css(".view.marked")) == 0
+}
+
+test "each of an open count's two suggestions marks its own views" {
+  tab = open_tab("/")
+  enter_views(tab, view_of(3, 4), "u")
+  tab.focus("Apply for Okafor, judge by judge")
+  expect tab.attribute(css(".view.marked"), "id") == "view-3-4"
+  tab.focus("Apply for Harbor Ferries, judge by judge")
+  expect tab.attribute(css(".view.marked"), "id") == "view-1-2"
 }
 
 test "an open count can be settled for either side" {

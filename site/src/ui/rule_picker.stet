@@ -28,6 +28,15 @@ fn choice_for(rule: Rule, size: Int) -> Text {
   }
 }
 
+test choice_for {
+  :all, 3         => "all"
+  :any, 3         => "any"
+  :at_least(1), 3 => "any"
+  :at_least(2), 3 => "2"
+  :at_least(3), 3 => "3"
+  :at_least(4), 3 => "all"
+}
+
 fn choose(id: Int, choice: Str) {
   rule: Rule = if choice.to_int() is some(number) {
     :at_least(number)

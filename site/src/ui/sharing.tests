@@ -24,6 +24,21 @@ test "a link opens the same appeal in another browser, and adds it only once" {
   expect other.count(role(:menuitemradio)) == 4
 }
 
+test "ids from a link stay apart, however large or negative they are" {
+  text = exchange.to_file(examples.contract())
+    .replace(`"id":1,"name"`, `"id":9007199254740993,"name"`)
+    .replace(`"judge":1,`, `"judge":9007199254740993,`)
+    .replace(`"id":2,"name"`, `"id":9007199254740992,"name"`)
+    .replace(`"judge":2,`, `"judge":9007199254740992,`)
+    .replace(`"id":3,"name"`, `"id":-1,"name"`)
+    .replace(`"judge":3,`, `"judge":-1,`)
+  appeal = exchange.from_file(text) else panic("it's a sound appeal")
+  tab = open_tab("/#appeal={exchange.to_link_code(appeal)}")
+  tab.click(view_of(9007199254740993, 2))
+  tab.reload()
+  expect rows(tab)[0] == "1 Their emails formed a contract No Yes No No 1–2 No 1–2"
+}
+
 test "a damaged link is explained, and changes nothing" {
   tab = open_tab("/#appeal=eyJhcHBl")
   expect tab.has_text(css(".toast"), "damaged or cut short")

@@ -18,6 +18,7 @@ test "the table rolls the views down each column and across each row" {
     "3.3 It offends public policy No Yes ? No No No 1–3 No 1–3",
     "Okafor is entitled to damages Needs all 3 Counts differ Yes Yes No No No No 2–3 Yes 3 of 3",
   ]
+  expect tab.has_text(css(".hint"), "it takes 3 of 5 to win one")
 }
 
 test "a click moves a view on from yes to no to undecided, and both counts follow" {
@@ -52,4 +53,6 @@ test "typing fills a column and goes on to the next, and the arrows skip heading
   expect tab.is_focused(view_of(2, 4))
   for key in ["up", "up", "right"] { tab.press(key) }
   expect tab.is_focused(view_of(3, 2))
+  for key in ["down", "left"] { tab.press(key) }
+  expect tab.is_focused(view_of(2, 4))
 }
