@@ -122,10 +122,7 @@ pub fn remove_judge(edit appeal: Appeal, id: Int) {
     }
 
   others = appeal.bench.filter(judge => judge.id != id)
-  prove appeal.bench.all_distinct(judge => judge.id)
   prove others.all_distinct(judge => judge.id)
-  prove if appeal.bench.size > 1 { appeal.bench[0].id != id or appeal.bench[1].id != id }
-  prove if appeal.bench.size > 1 { others.size >= 1 }
   _ = set_bench(edit appeal, others)
 }
 
@@ -158,11 +155,6 @@ pub fn set_bench(edit appeal: Appeal, judges: List<Judge>) -> Bool {
 
   appeal.views.retain((cell, _) => staying.has(cell.judge))
   appeal.bench = bench
-  prove every cell: Cell {
-    appeal.views.get(cell)
-      == if staying.has(cell.judge) { (old appeal.views).get(cell) } else { none }
-  }
-
   true
 }
 

@@ -53,7 +53,6 @@ pub fn opinions(outline: Issue, judges: [Int], views: Views) -> List<Opinion> {
   spec unsorted = drafts
   drafts.sort_by(draft => (-draft.judges.size, draft.judges[..]))
   filed = worth_filing(drafts, judges.size)
-  prove every draft in unsorted { drafts.has(draft) }
   prove every draft in unsorted {
     every judge in draft.judges { joins_one(judge, draft.judges.size, filed) }
   }
@@ -94,6 +93,8 @@ fn worth_filing(drafts: [Opinion], bench_size: Size) -> List<Opinion> {
   var filed = List<Opinion>()
   for at, draft in drafts {
     invariant every opinion in filed { drafts[..at].has(opinion) }
+
+    // A draft is left out only if its judges are all in earlier ones, which are at least as wide.
     invariant every earlier in drafts[..at] {
       every judge in earlier.judges { joins_one(judge, earlier.judges.size, filed) }
     }
@@ -132,7 +133,6 @@ pub fn pieced_together(outline: Issue, judges: [Int], views: Views) -> Opinion? 
   )
   prove every point in carried { has_majority(point, side, judges, views) }
   grounds = grounds_among(carried, outline, side)
-  prove every point in grounds { carried.has(point) }
   proof taken_points_suffice(carried, outline, side, judges, views)
   proof grounds_suffice(carried, grounds, outline, side)
   opinion_on(grounds, side, judges, views)

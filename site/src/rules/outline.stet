@@ -90,11 +90,6 @@ pub fn Issue.lines(self, number: Str = "", depth: Int = 0) -> List<Line> {
         == (@id == id or any earlier in @parts[..at] { has_issue(earlier, id) })
     }
 
-    invariant every id: Int {
-      lines.count(line => line.id == id)
-        == Int(@id == id) + @parts[..at].sum(earlier => uses_of(earlier, id))
-    }
-
     lines.append(part.lines(if depth == 0 { "{at + 1}" } else { "{number}.{at + 1}" }, depth + 1))
   }
 

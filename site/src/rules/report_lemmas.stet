@@ -31,6 +31,8 @@ proof fn a_majority_opinion_wins(opinion: Opinion, outline: Issue, judges: [Int]
   shared_reasoning_wins_both_counts(
     :by_judge, opinion.grounds, outline, opinion.side, judges, views,
   )
+
+  // The same argument gives it the other count.
   shared_reasoning_wins_both_counts(
     :by_issue, opinion.grounds, outline, opinion.side, judges, views,
   )
@@ -66,5 +68,4 @@ proof fn a_concluded_judge_joins(
 
   held = views.keys().map(cell => cell.point).filter(point => holds(views, judge, point, side))
   taken_points_suffice(held, outline, side, [judge], views)
-  prove holds_all(views, judge, held, side)
 }

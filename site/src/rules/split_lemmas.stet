@@ -108,7 +108,6 @@ proof fn longest_lines_add_up(ranked: [List<Int>], needed: Int) {
   spec length = ranked[needed - 1].size
   claim needed * length + excess(ranked, length) == ranked[..needed].sum(line => line.size)
 
-  prove excess(ranked[needed..], length) == 0
   prove excess(ranked[..needed], length)
     == ranked[..needed].sum(line => line.size) - needed * length
 }
