@@ -38,34 +38,76 @@ printout.
 - Opinions are called plurality, concurrence or dissent by the judge-by-judge result, as in a real
   court. A judge may join several.
 - A point that's given parts becomes a heading. Its views are set aside until it's a point again. A
-  heading that's left with fewer parts than its number needs all of them.
+  heading that's left with fewer parts than its number needs all of them. A number below 1, which only
+  a file or a link can have, means any.
 - An appeal has up to 9 judges and 100 issues, nested 8 deep.
 - Undo forgets its steps when you open another appeal, or another tab saves a change.
 
 ## The rules, and what's proved
 
-The rules are in site/src/rules, where meaning.stet says what it is to win. These are proved for every
-outline, bench and set of views, for calls that return:
+The rules are in site/src/rules, where meaning.stet says what it is to win, and reasoning.stet what a
+line of reasoning is. These are proved for every outline, bench and set of views, for calls that
+return. Nothing is proved about panics or speed.
+
+**The counts**
 
 - **An undecided judge is never counted on either side.** A point's votes for a side are just the
   views recorded for that side. A win, on either count, stands however the undecided later decide.
 - **Both counts use the same views.** Each is the stated function of the appeal's one set of views,
   and they agree on every single point. Neither ever gives an issue to both sides.
-- **Applying a suggestion always reverses its count.** Each count has a suggestion for every side that
-  isn't winning it. The appeal that it leads to is won by that side, and differs only in the views
-  listed.
-- **No fewer changes would do,** whichever way they went. This counts views by judge and point, whose
-  ids are checked to be distinct whenever an appeal is edited or read.
-- If a majority holds all of a set of points that decides the appeal, its side wins both counts.
+- A heading needs the parts that its rule says, and all of them if its number is too high.
 
-That **Split the counts** gives a real split is checked on every call. It isn't always the nearest one.
+**The suggestions**
+
+- **Applying a suggestion always reverses its count.** Each count has one suggestion for each side that
+  isn't winning it, labeled with that count. The appeal that it leads to is won by that side, and
+  differs only in the views listed.
+- **No fewer changes would do,** whichever way they went. This counts views by judge and point, so it
+  rests on the check of their ids, below.
+
+**The reasoning**
+
+- **The headline names a side just when a majority holds all of some line of reasoning for it.** That
+  side then wins both counts, and has a majority opinion.
+- An opinion's grounds decide the appeal, and each helps to. Its judges are just those who are recorded
+  for its side on every ground. It's rightly called a majority opinion, a dissent or a separate opinion.
+- A judge is listed as too undecided just when their own views leave the appeal open.
+- Reasoning is pieced together just when the count by issue has a winner and no reasoning has a
+  majority. **Each of its grounds has a majority without the undecided,** and together they decide the
+  appeal for that winner. Its judges are just those who hold all of it.
+
+**Splitting**
+
+- When the page says that no views can split the counts, none can.
+- **Split the counts** tries each count's suggestions and up to two splits of its own making. Of those
+  that split, it takes one with the fewest changes. That isn't always the nearest split there is.
+
+**Editing and keeping**
+
+- **No edit of the outline or the bench changes a remaining judge's view of a remaining point, or gives
+  a view to a new judge or point.** An edit of one leaves the other alone. Each edit in drafting.stet
+  has this as its claim, so a new one needs it too.
+- Adding, removing, renaming and reseating judges do just that, and are refused only if the bench would
+  be empty, have more than nine judges or repeat an id. An add or a move that's refused does nothing.
+- Adding, changing or deleting an appeal leaves the docket's other appeals as they were.
+- No appeal is deleted without a yes in a dialog. This one rests on Stet's experimental model of a page.
+
+These are checked as the page runs:
+
+- That **Split the counts** gives a real split, on every call.
+- That ids are distinct and the limits are kept, whenever an outline or a bench is edited or read. It's
+  proved that the check lets no repeated id through. The outline's limits are only tested.
 
 These are only tested:
 
-- Finding the opinions, and whether a split is possible at all. Both are compared with a search of
-  every case, on small random appeals.
-- Editing, saving, Undo, links and files.
-- All that the page draws, and that its buttons call the rules with the right appeal.
+- That a split is found whenever one is offered, and changes only views that are in the table.
+- The order of the opinions, which narrower ones are left out, and which is a plurality and which a
+  concurrence. So is that no ground with a majority is left out of what's pieced together.
+- That an edit of the outline makes the outline that was asked for, and isn't refused without cause.
+  Random runs of edits are compared with a flat list.
+- Saving in the browser, Undo, two tabs at once, links and files.
+- All that the page draws, and that its buttons call the rules with the right appeal. The table, the
+  verdict, the report and each Apply are read back on 24 random appeals, as well as on the examples.
 
 To check it all, run `stet prove --thorough` and `stet test --thorough --scripts`.
 
