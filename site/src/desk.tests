@@ -64,6 +64,17 @@ test "typing is a step of its own in each field, and after any other change" {
   expect case_name(tab) == "Ng v. Harbor Ferries"
 }
 
+test "Undo brings back facts that were written earlier, and then typed over" {
+  tab = open_tab("/")
+  tab.click("Parties and judges")
+  tab.type("Facts", "A fence moved.")
+  tab.click("Views and counts")
+  tab.click("Parties and judges")
+  tab.type("Facts", "x")
+  tab.click("Undo")
+  expect tab.value("Facts") == "A fence moved."
+}
+
 test "Redo has two shortcuts, and the Y in one of them isn't taken for a view" {
   tab = open_tab("/")
   tab.click(view_of(1, 2))
