@@ -75,6 +75,34 @@ test "Undo brings back facts that were written earlier, and then typed over" {
   expect tab.value("Facts") == "A fence moved."
 }
 
+type Slip = typed_over | pasted_over | added_on_return
+
+test "in every field, one Undo takes back a slip and keeps what was written before it" {
+  for field in ["#appellant", "#respondent", "textarea", "#judge-2", "#wording"] {
+    tab = open_tab("/", browser: field)
+    tab.click(if field == "#wording" { "Edit the outline" } else { "Parties and judges" })
+    for slip in Slip.all {
+      written = "Written before {slip.name}"
+      tab.type(css(field), written)
+      match slip {
+        :typed_over => tab.type(css(field), "x")
+        :pasted_over => {
+          tab.press("ctrl+a")
+          tab.paste(css(field), "Some other words, which run to a greater length")
+        }
+        :added_on_return => {
+          tab.focus("Share")
+          tab.press_in(css(field), "x")
+        }
+      }
+
+      expect tab.value(css(field)) != written
+      tab.click("Undo")
+      expect tab.value(css(field)) == written
+    }
+  }
+}
+
 test "Redo has two shortcuts, and the Y in one of them isn't taken for a view" {
   tab = open_tab("/")
   tab.click(view_of(1, 2))
