@@ -28,7 +28,10 @@ const commands: List<shortcuts.Command<Command>> = [
 view Page() {
   var listener = shortcuts.Listener()
 
-  <div on.keydown={if @listener.press(event, commands) is some(command) { run(command) }}>
+  <div
+    on.keydown={if @listener.press(event, commands) is some(command) { run(command) }}
+    on.focusin={desk.end_typing()}
+  >
     <TopBar/>
     <Brief/>
     <dialog.ConfirmDialog/>

@@ -5,6 +5,7 @@ import ./examples
 import ./rules/appeal { Appeal }
 import ./rules/docket { Docket, to_json }
 import ./rules/split { changed_cells }
+import ./rules/typing { Field, wipes_text }
 import ./rules/views { Cell, Side, Views, record }
 
 // After another tab's change, Undo here would erase that work, so the history goes.
@@ -31,7 +32,7 @@ pub live can_undo = @history.can_undo()
 pub live can_redo = @history.can_redo()
 
 // The field whose typing is the newest step of the history, if any.
-var typing_in: Text? = none
+var typing_in: Field? = none
 
 // The views that the page has just changed on the person's behalf, so that they can find them.
 pub var just_changed = List<Cell>()
@@ -42,14 +43,18 @@ pub fn change(make_change: fn(edit Appeal)) {
   save(changed)
 }
 
-// A run of typing in one field is one step for Undo.
-pub fn type_in(field: Str, make_change: fn(edit Appeal)) {
+// A run of typing in one field is one step for Undo. Wiping out some text starts another, so that
+// Undo can bring that text back.
+pub fn type_in(field: Field, text: Str) {
+  before = field.text(@appeal) else return
+  if @typing_in != field or wipes_text(before, text) { @history.record(@appeal) }
   var changed = copy @appeal
-  make_change(edit changed)
-  if @typing_in != field { @history.record(@appeal) }
+  field.write(edit changed, text)
   save(changed)
   @typing_in = field
 }
+
+pub fn end_typing() { @typing_in = none }
 
 pub fn set_view(cell: Cell, side: Side?) { change(it => record(edit it.views, cell, side)) }
 

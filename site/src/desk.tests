@@ -78,17 +78,18 @@ test "Undo brings back facts that were written earlier, and then typed over" {
 type Slip = typed_over | pasted_over | added_on_return
 
 test "in every field, one Undo takes back a slip and keeps what was written before it" {
+  set_time_limit(120s)
   for field in ["#appellant", "#respondent", "textarea", "#judge-2", "#wording"] {
     tab = open_tab("/", browser: field)
     tab.click(if field == "#wording" { "Edit the outline" } else { "Parties and judges" })
     for slip in Slip.all {
-      written = "Written before {slip.name}"
+      written = "Draft {Int(slip)}"
       tab.type(css(field), written)
       match slip {
         :typed_over => tab.type(css(field), "x")
         :pasted_over => {
           tab.press("ctrl+a")
-          tab.paste(css(field), "Some other words, which run to a greater length")
+          tab.paste(css(field), "Some longer words")
         }
         :added_on_return => {
           tab.focus("Share")

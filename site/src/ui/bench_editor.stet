@@ -24,7 +24,7 @@ view Parties() {
           id="appellant"
           autocomplete="off"
           value={desk.appeal.appellant}
-          on.input={desk.type_in("appellant", it => it.appellant = copy value)}
+          on.input={desk.type_in(:appellant, value)}
         />
         <small>"Every “yes” helps this side."</small>
       </label>
@@ -34,7 +34,7 @@ view Parties() {
           id="respondent"
           autocomplete="off"
           value={desk.appeal.respondent}
-          on.input={desk.type_in("respondent", it => it.respondent = copy value)}
+          on.input={desk.type_in(:respondent, value)}
         />
         <small>"Every “no” helps this side."</small>
       </label>
@@ -44,7 +44,7 @@ view Parties() {
       <textarea
         placeholder="What happened, in a few sentences"
         value={desk.appeal.facts}
-        on.input={desk.type_in("facts", it => it.facts = copy value)}
+        on.input={desk.type_in(:facts, value)}
       ></textarea>
     </label>
   </section>
@@ -96,10 +96,7 @@ view JudgeRow(judge: Judge) {
       autocomplete="off"
       placeholder="Judge {@seat}"
       value={judge.name}
-      on.input={desk.type_in(
-        "judge {judge.id}",
-        it => drafting.rename_judge(edit it, judge.id, value),
-      )}
+      on.input={desk.type_in(:judge(judge.id), value)}
     />
     <button
       class="ghost icon"

@@ -97,10 +97,7 @@ view IssueForm(issue: Issue, line: Line) {
         placeholder="The contract was validly formed"
         value={issue.title}
         on.keydown.enter={if go_to_untitled(issue.id) { event.prevent_default() }}
-        on.input={desk.type_in(
-          "issue {issue.id}",
-          it => drafting.retitle(edit it, issue.id, value),
-        )}
+        on.input={desk.type_in(:issue(issue.id), value)}
       />
       <small>
         "Put it so that “yes” helps {wording.party(desk.appeal, :yes)}. Enter starts the next point."
