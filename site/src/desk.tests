@@ -51,6 +51,28 @@ test "Undo can't put a deleted appeal in the place of another" {
   expect case_name(tab) == "Marsh v. Lindqvist" and tab.is_disabled("Undo")
 }
 
+test "Undo can't put another appeal in the place of a new one, after the storage was cleared" {
+  tab = open_tab("/")
+  from_docket(tab, "New appeal")
+  tab.store(:local, "docket", none)
+  tab.click("Clear all views")
+  from_docket(tab, "New appeal")
+  expect case_name(tab) == "Appellant v. Respondent" and tab.is_disabled("Undo")
+}
+
+test "cleared views can be brought back after a look at another appeal, or another tab's work on one" {
+  (tab, other) = (open_tab("/"), open_tab("/"))
+  tab.click("Parties and judges")
+  tab.click("Clear all views")
+  from_docket(tab, "Marsh")
+  from_docket(tab, "Okafor")
+  from_docket(other, "Vance")
+  other.click(view_of(1, 2))
+  expect tab.is_enabled("Undo")
+  tab.click("Undo")
+  expect winners(tab) == ["Harbor Ferries wins", "Okafor wins"]
+}
+
 test "typing is a step of its own in each field, and after any other change" {
   tab = open_tab("/")
   tab.click("Parties and judges")
