@@ -1,5 +1,8 @@
+import json
+import random
 import test_tabs { BrowserTab, css, open_blank_tab, open_tab, role }
 import ./helpers { case_name, from_docket, rows, view_of, winners }
+import ./rules/docket { Entry }
 
 with test_tabs
 
@@ -193,4 +196,94 @@ test "when storage is full, the page says so and goes on working" {
   tab.click("Apply for Okafor, judge by judge")
   expect winners(tab) == ["Okafor wins", "Okafor wins"]
   expect tab.has_text(role(:alert), "save")
+}
+
+// What one tab has made of an appeal, oldest first, and which of those it last left in place.
+data Versions { all: List<Appeal>, at: Int }
+data Model { docket: Docket, chosen: Int = 0, made: Map<Int, Versions> = Map() }
+
+fn Model.shown(self) -> Entry { @docket.entry(@chosen) }
+
+// Undo and Redo reach the open appeal's own versions, unless someone else has changed it since.
+fn Model.versions(self) -> Versions {
+  shown = @shown()
+  if @made.get(shown.id) is some(own) and own.all[own.at] == shown.appeal { return own }
+  Versions { all: [shown.appeal], at: 0 }
+}
+
+fn Model.leave(edit self, versions: Versions) {
+  id = @shown().id
+  @docket.put(id, versions.all[versions.at])
+  @made[id] = versions
+}
+
+fn example_docket() -> Docket {
+  Docket.of([examples.ferry(), examples.contract(), examples.busker()])
+}
+
+type Step = retitle | undo | redo | open | add | delete | others_edit | storage_cleared
+
+fn take_step(tab: BrowserTab, edit model: Model, step: Step, word: Str, pick: Int) {
+  Versions { all, at } = model.versions()
+  place = pick % model.docket.entries.size
+  match step {
+    :retitle => {
+      tab.focus("Share")
+      tab.type(css("#appellant"), word)
+      model.leave(Versions {
+        all: all[..at + 1] + [Appeal { ..all[at], appellant: word }],
+        at: at + 1,
+      })
+    }
+    :undo => if at > 0 {
+      tab.click("Undo")
+      model.leave(Versions { all, at: at - 1 })
+    }
+    :redo => if at + 1 < all.size {
+      tab.click("Redo")
+      model.leave(Versions { all, at: at + 1 })
+    }
+    :open => {
+      tab.click("Appeals")
+      tab.click(css("[role=menuitemradio]:nth-child({place + 1})"))
+      model.chosen = model.docket.entries[place].id
+    }
+    :add => {
+      from_docket(tab, "New appeal")
+      model.chosen = model.docket.add(Appeal.blank())
+    }
+    :delete => {
+      delete_open(tab)
+      _ = model.made.swap_remove(model.shown().id)
+      model.docket.remove(model.shown().id)
+    }
+    :others_edit => {
+      model.docket.entries[place].appeal.respondent = word
+      tab.store(:local, "docket", to_json(model.docket))
+    }
+    :storage_cleared => {
+      model.docket = example_docket()
+      tab.store(:local, "docket", none)
+    }
+  }
+}
+
+test "whatever is done, here or elsewhere, Undo steps through the open appeal's own versions" {
+  set_time_limit(120s)
+  steps = Step.all.list() + [Step.retitle, :retitle, :undo, :undo, :add].list()
+  for seed in 0..4 {
+    var rng = random.new(u64(seed)), model = Model { docket: example_docket() }
+    tab = open_tab("/", browser: "writer {seed}")
+    tab.click("Parties and judges")
+    for count in 0..40 {
+      take_step(tab, edit model, steps[rng.below(steps.size)], "w{count}", rng.below(60))
+      Versions { all, at } = model.versions()
+      expect tab.value(css("#appellant")) == all[at].appellant
+      expect (tab.is_enabled("Undo"), tab.is_enabled("Redo")) == (at > 0, at + 1 < all.size)
+      stored = tab.stored(:local, "docket") else to_json(example_docket())
+      expect json.try_decode<Docket>(stored) == model.docket
+    }
+
+    tab.close()
+  }
 }
