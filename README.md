@@ -41,7 +41,8 @@ printout.
   heading that's left with fewer parts than its number needs all of them. A number below 1, which only
   a file or a link can have, means any.
 - An appeal has up to 9 judges and 100 issues, nested 8 deep.
-- Undo forgets its steps when you open another appeal, or another tab saves a change.
+- Each appeal has its own 200 steps of Undo, which last until the page is reloaded or another tab changes
+  that appeal. A run of typing is one step. It ends when the focus moves, or some text is typed over.
 
 ## The rules, and what's proved
 

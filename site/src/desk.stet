@@ -8,12 +8,11 @@ import ./rules/split { changed_cells }
 import ./rules/typing { Field, wipes_text }
 import ./rules/views { Cell, Side, Views, record }
 
-// After another tab's change, Undo here would erase that work, so the history goes.
 live saved = storage.slot(
   "docket",
   Docket.of([examples.ferry(), examples.contract(), examples.busker()]),
   to_text: to_json<Docket>,
-  on.outside_change: forget_history(),
+  on.outside_change: forget_last_change(),
 )
 
 // Each tab has its own appeal open, and starts on the one that was opened last.
@@ -27,9 +26,15 @@ pub live appeal = @saved.value.entry(@chosen_id).appeal
 pub live judges = @appeal.judges()
 pub live lines = @appeal.outline.lines()
 
-var history = History<Appeal>.new(max_steps: 200)
-pub live can_undo = @history.can_undo()
-pub live can_redo = @history.can_redo()
+// The steps that Undo can take in one appeal, and the version that they lead back from.
+data Trail { history: History<Appeal>, latest: Appeal }
+
+var trails = Map<Int, Trail>()
+
+// Once another tab has changed the appeal, Undo here would erase that work, so the trail is void.
+live has_trail = @trails.get(@open_id) is some(trail) and trail.latest == @appeal
+pub live can_undo = @has_trail and @trails[@open_id].history.can_undo()
+pub live can_redo = @has_trail and @trails[@open_id].history.can_redo()
 
 // The field whose typing is the newest step of the history, if any.
 var typing_in: Field? = none
@@ -37,20 +42,34 @@ var typing_in: Field? = none
 // The views that the page has just changed on the person's behalf, so that they can find them.
 pub var just_changed = List<Cell>()
 
+// Every change to an appeal comes through here, and is given that appeal's own history.
+fn revise(step: fn(edit History<Appeal>, edit Appeal)) {
+  id = @open_id
+  if not @has_trail {
+    @trails[id] = Trail { history: History.new(max_steps: 200), latest: @appeal }
+  }
+
+  edit trail = @trails[id]
+  step(edit trail.history, edit trail.latest)
+  changed = copy trail.latest
+  @saved.change(it => it.put(id, changed))
+  forget_last_change()
+}
+
 pub fn change(make_change: fn(edit Appeal)) {
-  var changed = copy @appeal
-  @history.change(edit changed, make_change)
-  save(changed)
+  revise((history, it) => history.change(edit it, make_change))
 }
 
 // A run of typing in one field is one step for Undo. Wiping out some text starts another, so that
 // Undo can bring that text back.
 pub fn type_in(field: Field, text: Str) {
   before = field.text(@appeal) else return
-  if @typing_in != field or wipes_text(before, text) { @history.record(@appeal) }
-  var changed = copy @appeal
-  field.write(edit changed, text)
-  save(changed)
+  starts_step = @typing_in != field or wipes_text(before, text)
+  revise((history, it) => {
+    if starts_step { history.record(it) }
+    field.write(edit it, text)
+  })
+
   @typing_in = field
 }
 
@@ -65,30 +84,20 @@ pub fn adopt(views: Views) {
 }
 
 pub fn undo() {
-  var earlier = copy @appeal
-  if @history.undo(edit earlier) { save(earlier) }
+  if @can_undo { revise((history, it) => history.undo(edit it)) }
 }
 
 pub fn redo() {
-  var later = copy @appeal
-  if @history.redo(edit later) { save(later) }
+  if @can_redo { revise((history, it) => history.redo(edit it)) }
 }
 
-fn save(changed: Appeal) {
-  id = @open_id
-  @saved.change(it => it.put(id, changed))
-  @just_changed = []
-  @typing_in = none
-}
-
-fn forget_history() {
-  @history.clear()
+fn forget_last_change() {
   @just_changed = []
   @typing_in = none
 }
 
 pub fn open(id: Int) {
-  if id != @open_id { forget_history() }
+  forget_last_change()
   @chosen_id = id
   @last_opened.set(id)
 }
@@ -97,5 +106,6 @@ pub fn add(added: Appeal) { open(@saved.change(it => it.add(added))) }
 
 pub fn delete(id: Int) {
   @saved.change(it => it.remove(id))
-  forget_history()
+  _ = @trails.swap_remove(id)
+  forget_last_change()
 }
