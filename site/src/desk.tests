@@ -181,6 +181,19 @@ test "two tabs work at once without losing each other's changes" {
   expect case_name(first) == "Marsh v. Lindqvist" and first.texts(view_of(1, 3)) == ["No"]
 }
 
+test "a tab that missed another's work on its appeal doesn't write over it" {
+  tab = open_tab("/")
+  var theirs = example_docket()
+  theirs.entries[0].appeal.respondent = "Strait Lines"
+  tab.store(:local, "docket", to_json(theirs), is_heard: false)
+  tab.click(view_of(1, 2))
+  expect case_name(tab) == "Okafor v. Strait Lines"
+  expect tab.has_text(css(".toast"), "changed in another tab")
+  tab.click(view_of(1, 2))
+  tab.reload()
+  expect case_name(tab) == "Okafor v. Strait Lines" and tab.texts(view_of(1, 2)) == ["No"]
+}
+
 test "saved text that can't be read is reported, and is kept" {
   tab = open_blank_tab()
   tab.store(:local, "docket", "not a docket")
