@@ -44,7 +44,7 @@ pub var just_changed = List<Cell>()
 
 // Every change to an appeal comes through here, and is given that appeal's own history.
 fn revise(step: fn(edit History<Appeal>, edit Appeal)) {
-  id = @open_id
+  (id, was) = (@open_id, copy @appeal)
   if not @has_trail {
     @trails[id] = Trail { history: History.new(max_steps: 200), latest: @appeal }
   }
@@ -52,7 +52,7 @@ fn revise(step: fn(edit History<Appeal>, edit Appeal)) {
   edit trail = @trails[id]
   step(edit trail.history, edit trail.latest)
   changed = copy trail.latest
-  @saved.change(it => it.put(id, changed))
+  _ = @saved.change(it => it.revise(id, was, changed))
   forget_last_change()
 }
 

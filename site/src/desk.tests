@@ -234,7 +234,16 @@ fn example_docket() -> Docket {
   Docket.of([examples.ferry(), examples.contract(), examples.busker()])
 }
 
-type Step = retitle | undo | redo | open | add | delete | others_edit | storage_cleared
+type Step =
+  | retitle
+  | undo
+  | redo
+  | open
+  | add
+  | delete
+  | others_edit
+  | missed_edit
+  | storage_cleared
 
 fn take_step(tab: BrowserTab, edit model: Model, step: Step, word: Str, pick: Int) {
   Versions { all, at } = model.versions()
@@ -273,6 +282,12 @@ fn take_step(tab: BrowserTab, edit model: Model, step: Step, word: Str, pick: In
     :others_edit => {
       model.docket.entries[place].appeal.respondent = word
       tab.store(:local, "docket", to_json(model.docket))
+    }
+    :missed_edit => {
+      // Whichever of these the tab then tries, the other tab's version stands.
+      model.docket.put(model.shown().id, Appeal { ..all[at], respondent: word })
+      tab.store(:local, "docket", to_json(model.docket), is_heard: false)
+      if at > 0 { tab.click("Undo") } else { tab.click("Add a judge") }
     }
     :storage_cleared => {
       model.docket = example_docket()

@@ -34,6 +34,21 @@ pub fn Docket.add(edit self, take appeal: Appeal) -> Int {
   id
 }
 
+// Saves a change that was made to the version `was`. It's refused if that's no longer the version
+// here, since someone else's work would go.
+pub fn Docket.revise(edit self, id: Int, was: Appeal, take now: Appeal) -> Bool {
+  // Nothing is written over but the version that the change began from.
+  claim every at, entry in old @entries {
+    (entry.id == id and entry.appeal == was) or (at < @entries.size and identical(@entries[at], entry))
+  }
+
+  claim result == (old @entry(id).id != id or old @entry(id).appeal == was)
+  claim if result { identical(@entry(id), Entry { id, appeal: old now }) } else { identical(self, old self) }
+
+  @put(id, now)
+  true
+}
+
 // If another tab has just deleted the appeal, this brings it back, so that no edit is lost.
 pub fn Docket.put(edit self, id: Int, take appeal: Appeal) {
   claim identical(@entry(id), Entry { id, appeal: old appeal })
