@@ -1,6 +1,7 @@
 // The saved appeals, and the one that's open. Everything that the page shows is worked out from it.
 import storage
 import extra/undo { History }
+import widgets/toasts
 import ./examples
 import ./rules/appeal { Appeal }
 import ./rules/docket { Docket, to_json }
@@ -42,8 +43,9 @@ var typing_in: Field? = none
 // The views that the page has just changed on the person's behalf, so that they can find them.
 pub var just_changed = List<Cell>()
 
-// Every change to an appeal comes through here, and is given that appeal's own history.
-fn revise(step: fn(edit History<Appeal>, edit Appeal)) {
+// Every change to an appeal comes through here, and is given that appeal's own history. It
+// returns false if the change came too late, after one in another tab.
+fn revise(step: fn(edit History<Appeal>, edit Appeal)) -> ignorable Bool {
   (id, was) = (@open_id, copy @appeal)
   if not @has_trail {
     @trails[id] = Trail { history: History.new(max_steps: 200), latest: @appeal }
@@ -52,11 +54,20 @@ fn revise(step: fn(edit History<Appeal>, edit Appeal)) {
   edit trail = @trails[id]
   step(edit trail.history, edit trail.latest)
   changed = copy trail.latest
-  _ = @saved.change(it => it.revise(id, was, changed))
+  is_made = @saved.change(it => it.revise(id, was, changed))
   forget_last_change()
+  if not is_made {
+    _ = @trails.swap_remove(id)
+    toasts.show(
+      "This appeal was changed in another tab, so your last change wasn’t made.",
+      kind: :warning,
+    )
+  }
+
+  is_made
 }
 
-pub fn change(make_change: fn(edit Appeal)) {
+pub fn change(make_change: fn(edit Appeal)) -> ignorable Bool {
   revise((history, it) => history.change(edit it, make_change))
 }
 
@@ -65,22 +76,23 @@ pub fn change(make_change: fn(edit Appeal)) {
 pub fn type_in(field: Field, text: Str) {
   before = field.text(@appeal) else return
   starts_step = @typing_in != field or wipes_text(before, text)
-  revise((history, it) => {
+  is_made = revise((history, it) => {
     if starts_step { history.record(it) }
     field.write(edit it, text)
   })
 
-  @typing_in = field
+  if is_made { @typing_in = field }
 }
 
 pub fn end_typing() { @typing_in = none }
 
 pub fn set_view(cell: Cell, side: Side?) { change(it => record(edit it.views, cell, side)) }
 
-pub fn adopt(views: Views) {
+pub fn adopt(views: Views) -> ignorable Bool {
   changed = changed_cells(@appeal.views, views)
-  change(it => it.views = copy views)
-  @just_changed = changed
+  is_made = change(it => it.views = copy views)
+  if is_made { @just_changed = changed }
+  is_made
 }
 
 pub fn undo() {

@@ -209,6 +209,8 @@ test "when storage is full, the page says so and goes on working" {
   tab.click("Apply for Okafor, judge by judge")
   expect winners(tab) == ["Okafor wins", "Okafor wins"]
   expect tab.has_text(role(:alert), "save")
+  tab.click("Undo")
+  expect winners(tab) == ["Harbor Ferries wins", "Okafor wins"]
 }
 
 // What one tab has made of an appeal, oldest first, and which of those it last left in place.
@@ -224,10 +226,16 @@ fn Model.versions(self) -> Versions {
   Versions { all: [shown.appeal], at: 0 }
 }
 
-fn Model.leave(edit self, versions: Versions) {
+fn Model.put(edit self, version: Appeal) {
   id = @shown().id
-  @docket.put(id, versions.all[versions.at])
-  @made[id] = versions
+  for edit entry in @docket.entries {
+    if entry.id == id { entry.appeal = version }
+  }
+}
+
+fn Model.leave(edit self, versions: Versions) {
+  @put(versions.all[versions.at])
+  @made[@shown().id] = versions
 }
 
 fn example_docket() -> Docket {
@@ -285,9 +293,10 @@ fn take_step(tab: BrowserTab, edit model: Model, step: Step, word: Str, pick: In
     }
     :missed_edit => {
       // Whichever of these the tab then tries, the other tab's version stands.
-      model.docket.put(model.shown().id, Appeal { ..all[at], respondent: word })
+      model.put(Appeal { ..all[at], respondent: word })
       tab.store(:local, "docket", to_json(model.docket), is_heard: false)
       if at > 0 { tab.click("Undo") } else { tab.click("Add a judge") }
+      _ = model.made.swap_remove(model.shown().id)
     }
     :storage_cleared => {
       model.docket = example_docket()

@@ -45,12 +45,13 @@ pub fn Docket.revise(edit self, id: Int, was: Appeal, take now: Appeal) -> Bool 
   claim result == (old @entry(id).id != id or old @entry(id).appeal == was)
   claim if result { identical(@entry(id), Entry { id, appeal: old now }) } else { identical(self, old self) }
 
+  if @entry(id).id == id and @entry(id).appeal != was { return false }
   @put(id, now)
   true
 }
 
 // If another tab has just deleted the appeal, this brings it back, so that no edit is lost.
-pub fn Docket.put(edit self, id: Int, take appeal: Appeal) {
+fn Docket.put(edit self, id: Int, take appeal: Appeal) {
   claim identical(@entry(id), Entry { id, appeal: old appeal })
   claim every at, entry in old @entries {
     entry.id == id or (at < @entries.size and identical(@entries[at], entry))

@@ -122,6 +122,7 @@ view SplitOffer() {
 fn split_the_counts() {
   views = find_split(desk.appeal.outline, desk.judges, desk.appeal.views) else return
   count = changed_cells(desk.appeal.views, views).size
-  desk.adopt(views)
-  toasts.show("Changed {count.with_noun("view", "views")} to split the counts.")
+  if desk.adopt(views) {
+    toasts.show("Changed {count.with_noun("view", "views")} to split the counts.")
+  }
 }
