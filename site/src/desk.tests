@@ -3,6 +3,7 @@ import random
 import test_tabs { BrowserTab, css, open_blank_tab, open_tab, role }
 import ./helpers { case_name, from_docket, rows, view_of, winners }
 import ./rules/docket { Entry }
+import ./rules/exchange { to_link_code }
 
 with test_tabs
 
@@ -211,6 +212,22 @@ test "when storage is full, the page says so and goes on working" {
   expect tab.has_text(role(:alert), "save")
   tab.click("Undo")
   expect winners(tab) == ["Harbor Ferries wins", "Okafor wins"]
+}
+
+test "opening a link doesn't hide that the saved appeals couldn't be read" {
+  tab = open_blank_tab()
+  tab.store(:local, "docket", "not a docket")
+  tab.visit("/#appeal={to_link_code(Appeal.blank())}")
+  expect tab.count(role(:alert), showing: "couldn’t be read") == 1
+}
+
+test "the page goes on saying that changes aren't saved, for as long as they aren't" {
+  tab = open_tab("/")
+  tab.set_storage_full(true)
+  tab.click(view_of(1, 2))
+  if tab.count(role(:button, "Dismiss")) > 0 { tab.click("Dismiss") }
+  tab.click(view_of(2, 2))
+  expect tab.count(role(:alert), showing: "saved") == 1
 }
 
 // What one tab has made of an appeal, oldest first, and which of those it last left in place.
