@@ -230,6 +230,46 @@ test "the page goes on saying that changes aren't saved, for as long as they are
   expect tab.count(role(:alert), showing: "saved") == 1
 }
 
+type Save = edit_view | new_appeal | copy_appeal | delete_appeal | open_link
+
+fn save_by(tab: BrowserTab, save: Save) {
+  match save {
+    :edit_view => tab.click(view_of(1, 2))
+    :new_appeal => from_docket(tab, "New appeal")
+    :copy_appeal => from_docket(tab, "Make a copy")
+    :delete_appeal => delete_open(tab)
+    :open_link => tab.visit("/#appeal={to_link_code(Appeal.blank())}")
+  }
+}
+
+type Trouble = no_trouble | unreadable | full | full_at_first | full_while_another_saved
+
+test "after any save and any trouble, the page warns just when something isn't kept" {
+  set_time_limit(120s)
+  for trouble in Trouble.all {
+    for save in Save.all {
+      tab = open_blank_tab(browser: "{trouble.name} {save.name}")
+      if trouble == :unreadable { tab.store(:local, "docket", "not a docket") }
+      tab.visit("/")
+      tab.set_storage_full(trouble is :full | :full_at_first | :full_while_another_saved)
+      save_by(tab, save)
+      if trouble == :full_while_another_saved {
+        tab.store(:local, "docket", to_json(example_docket()))
+      }
+
+      for _ in 0..tab.count(role(:button, "Dismiss")) { tab.press_in("Dismiss", "enter") }
+      tab.set_storage_full(trouble == :full)
+      tab.click("Parties and judges")
+      tab.type(css("#appellant"), "Ng")
+      is_kept = (tab.stored(:local, "docket") else "").contains(`"Ng"`)
+      expect is_kept or trouble is :full | :full_while_another_saved
+      expect tab.count(role(:alert), showing: "aren’t being saved") == Int(not is_kept)
+      expect tab.count(role(:alert), showing: "couldn’t be read") == Int(trouble == :unreadable)
+      tab.close()
+    }
+  }
+}
+
 // What one tab has made of an appeal, oldest first, and which of those it last left in place.
 data Versions { all: List<Appeal>, at: Int }
 data Model { docket: Docket, chosen: Int = 0, made: Map<Int, Versions> = Map() }
