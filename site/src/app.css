@@ -22,5 +22,5 @@ hgroup p { margin: 0.2rem 0 0; color: var(--muted-foreground); white-space: pre-
 .stage { display: grid; grid-template-columns: minmax(0, 1fr); gap: 1rem; margin: 0; padding: 0; }
 
 @media print {
-  .stages { display: none; }
+  .stages, .alert { display: none; }
 }

@@ -49,9 +49,14 @@ fn run(command: Command) {
 
 view Brief() {
   <main>
-    if desk.is_unreadable {
+    if desk.was_unreadable {
       <p class="alert warning" role="alert">
-        "The appeals saved in this browser couldn’t be read, so here are the examples."
+        "The appeals saved in this browser couldn’t be read, so the page has started again from the examples."
+      </p>
+    }
+    if desk.is_unsaved {
+      <p class="alert danger" role="alert">
+        "Your changes aren’t being saved in this browser. To keep an appeal, choose Share and then Save a file."
       </p>
     }
     <hgroup>

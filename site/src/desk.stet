@@ -13,7 +13,7 @@ live saved = storage.slot(
   "docket",
   Docket.of([examples.ferry(), examples.contract(), examples.busker()]),
   to_text: to_json<Docket>,
-  on.outside_change: forget_last_change(),
+  on.outside_change: notice_outside_change(),
 )
 
 // Each tab has its own appeal open, and starts on the one that was opened last.
@@ -21,11 +21,14 @@ live last_opened = storage.slot("last-opened", 0)
 var chosen_id = @last_opened.value
 
 pub live entries = @saved.value.entries
-pub live is_unreadable = @saved.is_unreadable
 pub live open_id = @saved.value.entry(@chosen_id).id
 pub live appeal = @saved.value.entry(@chosen_id).appeal
 pub live judges = @appeal.judges()
 pub live lines = @appeal.outline.lines()
+
+// The next save replaces what couldn't be read, but the person still has to hear of it.
+pub var was_unreadable = @saved.is_unreadable
+pub live is_unsaved = @saved.has_failed
 
 // The steps that Undo can take in one appeal, and the version that they lead back from.
 data Trail { history: History<Appeal>, latest: Appeal }
@@ -101,6 +104,11 @@ pub fn undo() {
 
 pub fn redo() {
   if @can_redo { revise((history, it) => history.redo(edit it)) }
+}
+
+fn notice_outside_change() {
+  if @saved.is_unreadable { @was_unreadable = true }
+  forget_last_change()
 }
 
 fn forget_last_change() {

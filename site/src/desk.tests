@@ -1,6 +1,6 @@
 import json
 import random
-import test_tabs { BrowserTab, css, open_blank_tab, open_tab, role }
+import test_tabs { BrowserTab, css, open_blank_tab, open_tab, role, wait }
 import ./helpers { case_name, from_docket, rows, view_of, winners }
 import ./rules/docket { Entry }
 import ./rules/exchange { to_link_code }
@@ -257,7 +257,9 @@ test "after any save and any trouble, the page warns just when something isn't k
         tab.store(:local, "docket", to_json(example_docket()))
       }
 
-      for _ in 0..tab.count(role(:button, "Dismiss")) { tab.press_in("Dismiss", "enter") }
+      // The toasts go by themselves, which leaves only the notice of a failed save to dismiss.
+      wait(10s)
+      if tab.count(role(:button, "Dismiss")) > 0 { tab.click("Dismiss") }
       tab.set_storage_full(trouble == :full)
       tab.click("Parties and judges")
       tab.type(css("#appellant"), "Ng")
