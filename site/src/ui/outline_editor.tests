@@ -72,6 +72,21 @@ test "a heading that's left with too few parts needs all of them" {
     and tab.has_text(issue("The waiver"), "Needs its one part")
 }
 
+test "a heading that's shown as needing all of its parts still does when it's given more" {
+  tab = editing("Okafor")
+  for words in ["fine print", "no other way"] {
+    tab.click(issue(words))
+    tab.click("Delete")
+  }
+
+  tab.click(issue("The waiver"))
+  says_all =
+    tab.texts(css("#rule option[value='{tab.value(css("#rule"))}']")) == ["All of its parts"]
+  tab.click("Add a part")
+  tab.click("Add a point after")
+  expect tab.has_text(issue("The waiver"), if says_all { "Needs all 3" } else { "Needs 2 of 3" })
+}
+
 test "the buttons move an issue in every direction that it can go" {
   tab = editing("Marsh")
   tab.click(issue("Delivering"))
