@@ -37,14 +37,25 @@ test choice_for {
   :at_least(4), 3 => "all"
 }
 
-fn choose(id: Int, choice: Str) {
-  rule: Rule = if choice.to_int() is some(number) {
-    :at_least(number)
-  } else if choice == "any" {
-    :any
-  } else {
-    :all
-  }
+fn rule_for(choice: Str) -> Rule {
+  if choice.to_int() is some(number) { return :at_least(number) }
+  if choice == "any" { :any } else { :all }
+}
 
+fn choose(id: Int, choice: Str) {
+  rule = rule_for(choice)
   desk.change(it => drafting.set_rule(edit it, id, rule))
+}
+
+type PartCount = Int where 1 <= it <= 8
+
+test "the choice that's shown is the heading's rule, however many parts it comes to have" (
+  rule: Rule,
+  size: PartCount,
+  later_size: PartCount,
+) {
+  parts = List.filled_by(later_size, id => Issue { id, title: "" })
+  real = Issue { id: -1, title: "", rule, parts }
+  shown = Issue { ..real, rule: rule_for(choice_for(rule, size)) }
+  expect shown.parts_needed(:yes) == real.parts_needed(:yes)
 }
