@@ -68,11 +68,10 @@ test "a heading that's left with too few parts needs all of them" {
   }
 
   tab.click(issue("The waiver"))
-  expect tab.value(css("#rule")) == "all"
-    and tab.has_text(issue("The waiver"), "Needs its one part")
+  expect tab.value(css("#rule")) == "2" and tab.has_text(issue("The waiver"), "Needs its one part")
 }
 
-test "a heading that's shown as needing all of its parts still does when it's given more" {
+test "a heading that's short of parts keeps its number, and says so, until it's told to need all" {
   tab = editing("Okafor")
   for words in ["fine print", "no other way"] {
     tab.click(issue(words))
@@ -80,11 +79,17 @@ test "a heading that's shown as needing all of its parts still does when it's gi
   }
 
   tab.click(issue("The waiver"))
-  says_all =
-    tab.texts(css("#rule option[value='{tab.value(css("#rule"))}']")) == ["All of its parts"]
+  expect tab.has_text(css("#rule"), "At least 2, or all while it has fewer")
   tab.click("Add a part")
   tab.click("Add a point after")
-  expect tab.has_text(issue("The waiver"), if says_all { "Needs all 3" } else { "Needs 2 of 3" })
+  expect tab.has_text(issue("The waiver"), "Needs 2 of 3")
+
+  for _ in 0..2 { tab.click("Undo") }
+  tab.click(issue("The waiver"))
+  tab.type(css("#rule"), "All of its parts")
+  tab.click("Add a part")
+  tab.click("Add a point after")
+  expect tab.has_text(issue("The waiver"), "Needs all 3")
 }
 
 test "the buttons move an issue in every direction that it can go" {
