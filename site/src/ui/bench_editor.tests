@@ -26,6 +26,18 @@ test "a new appeal is named, argued and split from nothing" {
   expect winners(tab) == ["Ruiz wins", "Ng wins"]
 }
 
+test "parties or judges with the same name can be told apart" {
+  tab = seating("Marsh")
+  tab.type(css("#respondent"), "Marsh")
+  tab.type("Name of judge 3", "Gill")
+  tab.click("Views and counts")
+  expect case_name(tab) == "Marsh v. Marsh"
+  expect winners(tab) == ["Marsh (respondent) wins", "Marsh (appellant) wins"]
+  expect tab.texts(css(".to-by_judge li b")) == ["Gill (seat 2)"]
+  from_docket(tab, "Make a copy")
+  expect case_name(tab) == "Marsh v. Marsh (copy)"
+}
+
 test "a new judge is undecided, and raises the majority" {
   tab = seating("Marsh")
   tab.click("Add a judge")
