@@ -1,3 +1,4 @@
+import ./rules/appeal { Judge }
 import ./rules/helpers { heading, point }
 import ./rules/outline { Rule }
 
@@ -12,4 +13,33 @@ test worded {
   :all, 3         => "Needs all 3"
   :at_least(2), 3 => "Needs 2 of 3"
   :at_least(4), 3 => "Needs all 3"
+}
+
+// These look alike, or like what stands in for a blank.
+const names: List<Text> = [
+  "", " ", "Smith", "smith ", "Appellant", "Respondent", "Judge 2", "Smith (seat 1)",
+  "Smith (appellant)", "Ng",
+]
+
+fn looks(name: Str) -> Text { unicode.name_key(name) }
+
+test "whatever they're called, no two parties and no two judges read alike" {
+  for first in names {
+    for second in names {
+      for third in names {
+        typed = [first, second, third]
+        appeal = Appeal {
+          ..Appeal.blank(),
+          appellant: first,
+          respondent: second,
+          bench: List.filled_by(3, id => Judge { id, name: typed[id] }),
+        }
+
+        expect looks(party(appeal, :yes)) != looks(party(appeal, :no))
+        expect Set.of(appeal.judges().map(id => looks(judge_name(appeal, id)))).size == 3
+        expect party(appeal, :yes).starts_with(first.trim())
+        expect judge_name(appeal, 2).starts_with(third.trim())
+      }
+    }
+  }
 }
