@@ -40,6 +40,8 @@ printout.
 - A point that's given parts becomes a heading. Its views are set aside until it's a point again. A
   heading that's left with fewer parts than its number needs all of them, and keeps the number for when
   it has more. A number below 1, which only a file or a link can have, means any.
+- Parties with one name are marked as appellant and respondent. If two judges have one name, each
+  judge's seat is shown.
 - An appeal has up to 9 judges and 100 issues, nested 8 deep.
 - Each appeal has its own 200 steps of Undo, which last until the page is reloaded or another tab changes
   that appeal. A run of typing is one step. It ends when the focus moves, or some text is typed over.

@@ -10,18 +10,34 @@ fn or_else(name: Str, fallback: Str) -> Text {
   if trimmed.is_empty() { fallback } else { trimmed }
 }
 
-pub fn party(appeal: Appeal, side: Side) -> Text {
+fn are_distinct(names: [Text]) -> Bool {
+  Set.of(names.map(name => unicode.name_key(name))).size == names.size
+}
+
+// A party's name as it stands in the name of the case.
+pub fn plain_party(appeal: Appeal, side: Side) -> Text {
   match side {
     :yes => or_else(appeal.appellant, "Appellant")
     :no => or_else(appeal.respondent, "Respondent")
   }
 }
 
-pub fn case_name(appeal: Appeal) -> Text { "{party(appeal, :yes)} v. {party(appeal, :no)}" }
+pub fn case_name(appeal: Appeal) -> Text {
+  "{plain_party(appeal, :yes)} v. {plain_party(appeal, :no)}"
+}
 
+// In Smith v. Smith, a name alone wouldn't say who won.
+pub fn party(appeal: Appeal, side: Side) -> Text {
+  name = plain_party(appeal, side)
+  if are_distinct([name, plain_party(appeal, side.opposite())]) { return name }
+  "{name} ({if side == :yes { "appellant" } else { "respondent" }})"
+}
+
+// If any two judges have one name, they're all told apart by their seats.
 pub fn judge_name(appeal: Appeal, id: Int) -> Text {
   seat = appeal.bench.find_where(judge => judge.id == id) else return "A former judge"
-  or_else(appeal.bench[seat].name, "Judge {seat + 1}")
+  names = List.filled_by(appeal.bench.size, at => or_else(appeal.bench[at].name, "Judge {at + 1}"))
+  if are_distinct(names) { names[seat] } else { "{names[seat]} (seat {seat + 1})" }
 }
 
 pub fn issue_title(title: Str) -> Text { or_else(title, "Untitled issue") }

@@ -16,7 +16,7 @@ test worded {
 }
 
 // These look alike, or like what stands in for a blank.
-const names: List<Text> = [
+const lookalikes: List<Text> = [
   "", " ", "Smith", "smith ", "Appellant", "Respondent", "Judge 2", "Smith (seat 1)",
   "Smith (appellant)", "Ng",
 ]
@@ -24,9 +24,9 @@ const names: List<Text> = [
 fn looks(name: Str) -> Text { unicode.name_key(name) }
 
 test "whatever they're called, no two parties and no two judges read alike" {
-  for first in names {
-    for second in names {
-      for third in names {
+  for first in lookalikes {
+    for second in lookalikes {
+      for third in lookalikes {
         typed = [first, second, third]
         appeal = Appeal {
           ..Appeal.blank(),

@@ -67,7 +67,7 @@ fn start_new() {
 }
 
 fn duplicate() {
-  desk.add(Appeal { ..desk.appeal, respondent: "{wording.party(desk.appeal, :no)} (copy)" })
+  desk.add(Appeal { ..desk.appeal, respondent: "{wording.plain_party(desk.appeal, :no)} (copy)" })
 }
 
 action delete(id: Int, name: Text) {
