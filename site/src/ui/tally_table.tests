@@ -1,5 +1,8 @@
-import test_tabs { css, open_tab }
+import test_tabs { BrowserTab, css, open_tab }
+import ../examples
 import ../helpers { rows, view_of }
+import ../rules/appeal { Appeal, Judge }
+import ../rules/exchange { to_link_code }
 
 with test_tabs
 
@@ -55,4 +58,28 @@ test "typing fills a column and goes on to the next, and the arrows skip heading
   expect tab.is_focused(view_of(3, 2))
   for key in ["down", "left"] { tab.press(key) }
   expect tab.is_focused(view_of(2, 4))
+}
+
+const surnames: List<Text> = [
+  "Reinhardt", "Thompson", "Alvarez", "Satterfield", "Kaplan", "Goldstein", "Kowalczyk",
+  "Barrington", "Johansson",
+]
+
+// An A4 sheet is about this wide inside its margins, and a Letter one is a little wider.
+fn on_paper(appeal: Appeal) -> BrowserTab {
+  tab = open_tab("/#appeal={to_link_code(appeal)}")
+  tab.resize(716, 1000)
+  tab.set_printing(true)
+  tab
+}
+
+fn right_edge(tab: BrowserTab, selector: Str) -> F64 {
+  box = tab.bounding_box(css(selector))
+  box.x + box.width
+}
+
+test "both counts are printed for nine judges with ordinary names" {
+  bench = List.filled_by(9, seat => Judge { id: seat + 1, name: surnames[seat] })
+  tab = on_paper(Appeal { ..examples.busker(), bench })
+  expect right_edge(tab, ".tally th:last-child") <= right_edge(tab, ".tally")
 }
