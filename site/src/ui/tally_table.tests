@@ -2,6 +2,7 @@ import test_tabs { BrowserTab, css, open_tab }
 import ../examples
 import ../helpers { rows, view_of }
 import ../rules/appeal { Appeal, Judge }
+import ../rules/drafting { Place, add_point }
 import ../rules/exchange { to_link_code }
 
 with test_tabs
@@ -82,4 +83,29 @@ test "both counts are printed for nine judges with ordinary names" {
   bench = List.filled_by(9, seat => Judge { id: seat + 1, name: surnames[seat] })
   tab = on_paper(Appeal { ..examples.busker(), bench })
   expect right_edge(tab, ".tally th:last-child") <= right_edge(tab, ".tally")
+}
+
+// Benches of each size, with short names and long, over a shallow outline and the deepest.
+fn shapes() -> List<Appeal> {
+  var deep = examples.contract(), deepest = 3
+  while add_point(edit deep, Place { parent: deepest }) is some(id) { deepest = id }
+  var all = List<Appeal>()
+  for base in [examples.ferry(), deep] {
+    for (size, name) in [(1, "Li"), (5, "Featherstonehaugh"), (9, "Li"), (9, "Satterfield")] {
+      bench = List.filled_by(size, seat => Judge { id: seat + 1, name: "{name}{seat}" })
+      all.push(Appeal { ..base, bench })
+    }
+  }
+
+  all
+}
+
+test "on paper, every table fits the sheet and every cell holds what's in it" {
+  set_time_limit(120s)
+  for appeal in shapes() {
+    tab = on_paper(appeal)
+    expect right_edge(tab, ".tally th:last-child") <= right_edge(tab, ".tally")
+    expect not tab.overflows_horizontally(css("html, .tally :is(th, td)"))
+    tab.close()
+  }
 }
