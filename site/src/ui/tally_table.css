@@ -22,7 +22,7 @@
 .tally :global(tr:has(.heading)) { --row-background: color-mix(in srgb, var(--rule) 28%, var(--sheet)); }
 .tally :global(tr:has(.whole) td) { padding-block: 0.6rem; border-top: 3px double var(--muted-foreground); }
 
-.issue { display: flex; gap: 0.5rem; align-items: baseline; min-width: 9rem; line-height: 1.3; overflow-wrap: anywhere; }
+.issue { --indent: 18px; display: flex; gap: 0.5rem; align-items: baseline; min-width: 9rem; margin-inline-start: calc(var(--level) * var(--indent)); line-height: 1.3; overflow-wrap: anywhere; }
 .issue-number { flex: none; color: var(--muted-foreground); font-size: 0.8rem; }
 .issue-title { margin-inline-end: 0.25rem; font: 1rem/1.25 var(--font-heading); }
 .heading .issue-title, .whole .issue-title { font-weight: 700; }
@@ -50,5 +50,18 @@
 
 @media print {
   .tally { overflow: clip; }
+
+  /* Paper can't scroll, so the columns share its width and whatever is too long for one wraps. */
+  .tally :global(table) { width: 100%; table-layout: fixed; }
+  .tally :global(th) { overflow-wrap: anywhere; }
+  .tally :global(th:first-child) { width: 28%; }
+  .tally :global(th:nth-last-child(-n + 2)) { width: 9%; }
+  .issue { --indent: 9px; flex-wrap: wrap; row-gap: 0; min-width: 0; }
+  .issue > div { flex: 1 1 6rem; }
+  .result { padding-inline: 0.2rem; white-space: normal; }
+  .result small { display: block; }
+
+  /* With seven judges or more, a column is too narrow for most names, so they run up it. */
+  .tally :global(tr:has(th:nth-child(10)) th:not(:first-child, :nth-last-child(-n + 2)) > span) { display: inline-block; writing-mode: sideways-lr; white-space: nowrap; }
   .how-to { display: none; }
 }

@@ -69,7 +69,7 @@ view IssueLabel(row: Row, issue: Issue) {
     class="issue"
     class.heading={not issue.is_point()}
     class.whole={row.depth == 0}
-    style.margin-inline-start="{max(row.depth - 1, 0) * 18}px"
+    style.--level="{max(row.depth - 1, 0)}"
   >
     if row.depth > 0 { <span class="issue-number">{row.number}</span> }
     <div>
