@@ -109,3 +109,19 @@ test "on paper, every table fits the sheet and every cell holds what's in it" {
     tab.close()
   }
 }
+
+// Whether the view that has the focus is inside the table, and clear of its pinned row and column.
+fn focus_shows(tab: BrowserTab) -> Bool {
+  (view, corner) = (tab.bounding_box(css(":focus")), tab.bounding_box(css(".tally th:first-child")))
+  view.x >= corner.x + corner.width
+    and view.y >= corner.y + corner.height
+    and view.x + view.width <= right_edge(tab, ".tally")
+}
+
+test "in a narrow window, the left arrow doesn't put the focus behind the issues" {
+  tab = open_tab("/#appeal={to_link_code(examples.busker())}")
+  tab.resize(360, 740)
+  tab.focus(view_of(9, 2))
+  for _ in 0..6 { tab.press("left") }
+  expect tab.is_focused(view_of(3, 2)) and focus_shows(tab)
+}
