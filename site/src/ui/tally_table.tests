@@ -125,3 +125,22 @@ test "in a narrow window, the left arrow doesn't put the focus behind the issues
   for _ in 0..6 { tab.press("left") }
   expect tab.is_focused(view_of(3, 2)) and focus_shows(tab)
 }
+
+test "at any width and depth, the view that the keys reach is in sight" {
+  set_time_limit(120s)
+  for appeal in shapes().filter(each => each.bench[0].name == "Satterfield0") {
+    tab = open_tab("/#appeal={to_link_code(appeal)}")
+    for width in [360, 660] {
+      tab.resize(width, 400)
+      tab.focus(view_of(1, 2))
+      for key in ["right", "left", "tab", "shift+tab"] {
+        for _ in 0..8 {
+          tab.press(key)
+          expect focus_shows(tab)
+        }
+      }
+    }
+
+    tab.close()
+  }
+}
