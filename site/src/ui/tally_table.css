@@ -6,6 +6,10 @@
   background: var(--sheet);
   border: 1px solid var(--rule);
   border-radius: 12px;
+
+  /* A view that takes the focus is scrolled clear of the pinned column, at its widest. A browser
+     leaves one that's partly in sight, so there's a view's width to spare at each end. */
+  scroll-padding-inline: 23rem 3.5rem;
 }
 
 /* A long outline scrolls under the judges' names. */
@@ -39,10 +43,11 @@
 .hint { margin: 0.6rem 0.2rem 0; color: var(--muted-foreground); font-size: 0.8rem; }
 
 @media (max-width: 40rem), print {
+  .tally { scroll-padding-inline: 14.5rem 2.5rem; }
   .tally :global(th), .tally :global(td) { padding-inline: 0.12rem; }
   .tally :global(th) { font-size: 0.7rem; }
   .tally :global(th:first-child), .tally :global(td:first-child) { padding-inline: 0.5rem 0.3rem; }
-  .issue { gap: 0.3rem; min-width: 7rem; }
+  .issue { --indent: 9px; gap: 0.3rem; min-width: 7rem; }
   .issue-title { font-size: 0.88rem; }
   .finding { font-size: 0.85rem; }
   .result { min-width: 0; font-size: 0.8rem; }
@@ -56,7 +61,7 @@
   .tally :global(th) { overflow-wrap: anywhere; }
   .tally :global(th:first-child) { width: 28%; }
   .tally :global(th:nth-last-child(-n + 2)) { width: 9%; }
-  .issue { --indent: 9px; flex-wrap: wrap; row-gap: 0; min-width: 0; }
+  .issue { flex-wrap: wrap; row-gap: 0; min-width: 0; }
   .issue > div { flex: 1 1 6rem; }
   .result { padding-inline: 0.2rem; white-space: normal; }
   .result small { display: block; }
