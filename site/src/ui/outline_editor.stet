@@ -163,11 +163,13 @@ fn add(place: Place) {
   Window.focus("wording")
 }
 
+fn issue_id(item_id: Str) -> Int { item_id.to_int() else panic("an item's id is its issue's") }
+
 fn move(planned: movable.Move) {
-  id = planned.id.to_int() else return
+  id = issue_id(planned.id)
   place = Place {
-    parent: planned.parent?.to_int() else desk.appeal.outline.id,
-    before: planned.before?.to_int(),
+    parent: planned.parent.map(item => issue_id(item)) else desk.appeal.outline.id,
+    before: planned.before.map(item => issue_id(item)),
   }
 
   var has_moved = false

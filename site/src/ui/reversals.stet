@@ -120,7 +120,8 @@ view SplitOffer() {
 }
 
 fn split_the_counts() {
-  views = find_split(desk.appeal.outline, desk.judges, desk.appeal.views) else return
+  views = find_split(desk.appeal.outline, desk.judges, desk.appeal.views)
+    else panic("a split is offered only where there is one")
   count = changed_cells(desk.appeal.views, views).size
   if desk.adopt(views) {
     toasts.show("Changed {count.with_noun("view", "views")} to split the counts.")
