@@ -4,6 +4,7 @@ import widgets/tabs { Panel, Tabs }
 import widgets/toasts
 import widgets/tooltips
 import ./desk
+import ./rules/docket { Docket }
 import ./ui/bench_editor { BenchEditor }
 import ./ui/law_report { LawReport }
 import ./ui/outline_editor { OutlineEditor }
@@ -16,6 +17,7 @@ import ./wording
 
 // Undo can't bring back a deleted appeal, so none is deleted without asking.
 claim before desk.delete(_) { dialog.confirm returned true }
+claim before Docket.remove(_, _) { dialog.confirm returned true }
 
 type Command = undo | redo
 

@@ -39,11 +39,16 @@ pub fn Docket.add(edit self, take appeal: Appeal) -> Int {
 pub fn Docket.revise(edit self, id: Int, was: Appeal, take now: Appeal) -> Bool {
   // Nothing is written over but the version that the change began from.
   claim every at, entry in old @entries {
-    (entry.id == id and entry.appeal == was) or (at < @entries.size and identical(@entries[at], entry))
+    (entry.id == id and entry.appeal == was)
+      or (at < @entries.size and identical(@entries[at], entry))
   }
 
   claim result == (old @entry(id).id != id or old @entry(id).appeal == was)
-  claim if result { identical(@entry(id), Entry { id, appeal: old now }) } else { identical(self, old self) }
+  claim if result {
+    identical(@entry(id), Entry { id, appeal: old now })
+  } else {
+    identical(self, old self)
+  }
 
   if @entry(id).id == id and @entry(id).appeal != was { return false }
   @put(id, now)
