@@ -58,12 +58,14 @@ pub fn Appeal.blank() -> Appeal {
 }
 
 pub fn Appeal.judges(self) -> List<Int> {
+  claim not result.is_empty()
   claim result.size == @bench.size and every seat, judge in @bench { result[seat] == judge.id }
 
   @bench.map(judge => judge.id)
 }
 
 pub fn Appeal.winner(self, method: Method) -> Side? {
+  claim never panics except ["deep recursion"]
   claim every side: Side {
     (result == side) == wins(method, @outline, side, @judges(), @views)
   }

@@ -29,6 +29,8 @@ pub fn report_on(appeal: Appeal) -> Report {
   spec judges = appeal.judges()
   spec views = appeal.views
 
+  claim never panics except ["deep recursion"]
+
   // The headline misses no majority, and makes none up.
   claim every side: Side {
     (result.majority_side == side) == commands_majority(outline, side, judges, views)

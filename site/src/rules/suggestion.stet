@@ -11,6 +11,7 @@ pub data Suggestion { method: Method, side: Side, changes: List<Cell>, applied: 
 
 // The way to reverse a count, or if it has no winner, the way to settle it for each side.
 pub fn suggestions(appeal: Appeal, method: Method) -> List<Suggestion> {
+  claim never panics except ["deep recursion"]
   claim every side: Side {
     result.any(each => each.side == side) == (appeal.winner(method) != side)
   }
