@@ -24,8 +24,22 @@ It opens on three examples. For your own, choose **Appeals**, then **New appeal*
    suggestion to see its views, and press **Apply** to make them so. **Split the counts** looks for
    views on which the counts disagree.
 
-Ctrl+Z undoes a change. Appeals are kept in the browser, and **Share** makes a link, a file or a
-printout.
+Ctrl+Z undoes a change, and in a text field only the typing there. Appeals are kept in the browser,
+and **Share** makes a link, a file or a printout.
+
+## Questions for the owner
+
+- **Is a majority more than half of the whole bench?** It is here, and the proofs assume it. So 2–1 with
+  two undecided has no winner, and nor has a tie. It could instead be most of those who have decided,
+  or a tie could go to the respondent, as when a divided court affirms.
+- **Should Split the counts take the fewest changes there are?** It takes a near split, and doesn't say
+  that it's the nearest. Of 648 small random appeals it changed more views than it had to in 142, by 1
+  to 4. An exact search could be slow on a large appeal. The suggestions are always the fewest.
+- **Should saves outlast a crash of the browser?** One that's killed can lose its last minute of them.
+  Stet's `:unsent` storage wouldn't, but the appeals that people have would need moving there, and an
+  older version of the page couldn't find them.
+- **Should appeals that can't be read be offered as a file?** The page warns, and keeps their text in
+  the browser under `docket.unread`, where only a developer's tools can reach it.
 
 ## Where the brief was silent
 
@@ -45,12 +59,15 @@ printout.
 - An appeal has up to 9 judges and 100 issues, nested 8 deep.
 - Each appeal has its own 200 steps of Undo, which last until the page is reloaded or another tab changes
   that appeal. A run of typing is one step. It ends when the focus moves, or some text is typed over.
+- A change to an appeal that another tab has just changed is refused, and the page says so. If saving
+  fails, the page goes on working, and shows a warning until a save works.
 
 ## The rules, and what's proved
 
 The rules are in site/src/rules, where meaning.stet says what it is to win, and reasoning.stet what a
 line of reasoning is. These are proved for every outline, bench and set of views, for calls that
-return. Nothing is proved about panics or speed.
+return. Working out the two winners, the suggestions and the report is also proved never to panic,
+short of running out of stack. Nothing else is proved about panics, and nothing about speed.
 
 **The counts**
 
@@ -93,7 +110,10 @@ return. Nothing is proved about panics or speed.
 - Adding, removing, renaming and reseating judges do just that, and are refused only if the bench would
   be empty, have more than nine judges or repeat an id. An add or a move that's refused does nothing.
 - Adding, changing or deleting an appeal leaves the docket's other appeals as they were.
-- No appeal is deleted without a yes in a dialog. This one rests on Stet's experimental model of a page.
+- A save writes over only the version of the appeal that it says it began from, and is refused only if
+  the docket has another. That the page names the right version is only tested.
+- No appeal is removed from the docket without a yes in a dialog. This one rests on Stet's experimental
+  model of a page. That it's the appeal which the dialog named is only tested.
 
 These are checked as the page runs:
 
@@ -108,7 +128,10 @@ These are only tested:
   concurrence. So is that no ground with a majority is left out of what's pieced together.
 - That an edit of the outline makes the outline that was asked for, and isn't refused without cause.
   Random runs of edits are compared with a flat list.
-- Saving in the browser, Undo, two tabs at once, links and files.
+- Saving in the browser, Undo, two tabs at once, links and files. Random sessions are compared with a
+  model of each appeal's versions.
+- That no two parties or judges read alike, that a printed table fits its sheet, and that the view in
+  focus is in sight.
 - All that the page draws, and that its buttons call the rules with the right appeal. The table, the
   verdict, the report and each Apply are read back on 24 random appeals, as well as on the examples.
 
