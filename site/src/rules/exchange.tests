@@ -2,8 +2,17 @@ import ../examples
 import ./appeal { Judge }
 import ./helpers { random_problem }
 
-test "any appeal comes back from its link" (seed: u64, words: Text) {
+fn expect_round_trip(seed: u64, words: Str) {
   it = random_problem(seed, 24)
+
+  // Now and then the outline is nested too deep, and then a file that has it has to be refused.
+  if it.outline.lines().any(line => line.depth > 8) {
+    blank = Appeal.blank()
+    text = to_file(blank).replace(to_json(blank.outline), to_json(it.outline))
+    expect from_file(text) is none
+    return
+  }
+
   bench = it.judges.map(id => Judge { id, name: words })
   appeal = Appeal {
     appellant: words,
@@ -16,6 +25,12 @@ test "any appeal comes back from its link" (seed: u64, words: Text) {
 
   expect from_link_code(to_link_code(appeal)) == appeal
 }
+
+test "any appeal comes back from its link" (seed: u64, words: Text) {
+  expect_round_trip(seed, words)
+}
+
+test "an outline that's nested too deep is refused" { expect_round_trip(14128600514846902495, "") }
 
 test "a file that would count a view twice, or has no judges, is refused" {
   text = to_file(examples.contract())
