@@ -27,28 +27,41 @@ It opens on three examples. For your own, choose **Appeals**, then **New appeal*
 Ctrl+Z undoes a change, and in a text field only the typing there. Appeals are kept in the browser,
 and **Share** makes a link, a file or a printout.
 
-## Questions for the owner
+## Settled views
 
-- **Is a majority more than half of the whole bench?** It is here, and the proofs assume it. So 2–1 with
-  two undecided has no winner, and nor has a tie. It could instead be most of those who have decided,
-  or a tie could go to the respondent, as when a divided court affirms.
-- **Should Split the counts take the fewest changes there are?** It takes a near split, and doesn't say
-  that it's the nearest. Of 648 small random appeals it changed more views than it had to in 142, by 1
-  to 4. An exact search could be slow on a large appeal. The suggestions are always the fewest.
-- **Should saves outlast a crash of the browser?** One that's killed can lose its last minute of them.
-  Stet's `:unsent` storage wouldn't, but the appeals that people have would need moving there, and an
-  older version of the page couldn't find them.
-- **Should appeals that can't be read be offered as a file?** The page warns, and keeps their text in
-  the browser under `docket.unread`, where only a developer's tools can reach it.
+A view that can't move, because the point is conceded or the judge was written that way, can be settled.
+
+- The lock beside a view settles or unsettles it, and so does S. The lock by a judge's name or a point
+  settles all of its views in the table, or unsettles them if they all are. **Unsettle all** takes off
+  every mark. Each is one step for Undo.
+- A settled view counts as before, and one that's undecided stays so. A click, Y, N or U leaves it alone,
+  and the page says why. **Clear all views** clears only the unsettled.
+- A mark follows its view through every edit, and is kept in the browser, copies, links and files. While
+  its point is a heading, it's set aside with the view, and only **Unsettle all** reaches it. New judges
+  and points start unsettled, as do older appeals. A judge or a point can still be deleted.
+- A suggestion is the fewest unsettled views that give its side the count. If none would, its card says
+  so. **Another way** steps through the sets that are equally small, up to 20 of them. Any change to the
+  appeal returns to way 1.
+- **Split the counts** changes only unsettled views. **With up to 5 judges and 12 points, it takes the
+  fewest changes there are,** or the page says that the settled views leave no split. Above that it takes
+  a near split. With nothing settled it finds one if there is one, but otherwise it can miss one. It then
+  changes nothing, and says only that it found none.
+
+## Limits
+
+- An appeal has up to 9 judges and 100 issues, nested 8 deep.
+- A browser that crashes or is killed can lose its last minute of saves.
+- If the saved appeals can't be read, the page warns and starts again from the examples. Their text is
+  kept in the browser under `docket.unread`, where only a developer's tools can reach it.
 
 ## Where the brief was silent
 
 - **A majority is more than half of the whole bench.** An undecided judge helps neither side, and
   doesn't lower the bar. So 1–0 with two undecided has no winner, and nor has a tie.
-- A heading is open until its decided parts settle it. A count that's open isn't a split, and gets a
+- A heading is open until its parts decide it. A count that's open isn't a split, and gets a
   suggestion for each side.
 - To reverse a count is to give it to the other side, and not just to leave it open. Making up an
-  undecided mind is one change. Of several equally small sets, the page shows one.
+  undecided mind is one change.
 - Opinions are called plurality, concurrence or dissent by the judge-by-judge result, as in a real
   court. A judge may join several.
 - A point that's given parts becomes a heading. Its views are set aside until it's a point again. A
@@ -56,7 +69,6 @@ and **Share** makes a link, a file or a printout.
   it has more. A number below 1, which only a file or a link can have, means any.
 - Parties with one name are marked as appellant and respondent. If two judges have one name, each
   judge's seat is shown.
-- An appeal has up to 9 judges and 100 issues, nested 8 deep.
 - Each appeal has its own 200 steps of Undo, which last until the page is reloaded or another tab changes
   that appeal. A run of typing is one step. It ends when the focus moves, or some text is typed over.
 - A change to an appeal that another tab has just changed is refused, and the page says so. If saving
