@@ -37,7 +37,12 @@
   :root { --paper: white; print-color-adjust: exact; }
 }
 
-body { background: var(--paper); }
+html, body { background: var(--paper); }
+
+@media screen {
+  body { min-height: 100dvh; }
+}
+
 h2 { font-family: var(--font-heading); }
 .toned { color: var(--tone); }
 

@@ -27,6 +27,15 @@ test "every tab fits a phone, even with nine judges" {
   }
 }
 
+test "the paper color fills the window below a short tab" {
+  tab = open_tab("/")
+  tab.resize(1280, 800)
+  tab.click("Edit the outline")
+  paper = tab.bounding_box(css("body"))
+  expect tab.bounding_box(css("main")).height < 740.0
+  expect (paper.y, paper.height) == (0.0, 800.0)
+}
+
 test "nine judges' table needs no scrolling on a laptop, or on paper" {
   tab = open_tab("/")
   from_docket(tab, "Vance")
@@ -92,6 +101,10 @@ fn marked(side: Side?, neither: Str) -> Str {
   if side is none { neither } else if side == :yes { "Yes" } else { "No" }
 }
 
+fn stance(side: Side) -> Text {
+  if side == :yes { "Accepts" } else { "Rejects" }
+}
+
 fn expect_table(tab: BrowserTab, appeal: Appeal) {
   (lines, judges, views) = (appeal.outline.lines(), appeal.judges(), appeal.views)
   issues = (lines[1..] + lines[..1]).filter_map(line => copy appeal.outline.find(line.id))
@@ -138,7 +151,7 @@ fn expect_report(tab: BrowserTab, appeal: Appeal) {
 
   cards = [it.patchwork].filter_map(each => each) + it.filings.map(each => each.opinion)
   expect tab.texts(css(".opinion li > b"))
-    == cards.flat_map(card => card.grounds.map(_ => "{marked(card.side, "")}"))
+    == cards.flat_map(card => card.grounds.map(_ => stance(card.side)))
   expect tab.count(css(".opinion .joins")) == cards.sum(card => card.judges.size)
   expect tab.count(css(".silent")) == min(it.silent.size, 1)
 }

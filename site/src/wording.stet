@@ -55,6 +55,11 @@ pub fn view_name(view: Side?) -> Str {
   if side == :yes { "Yes" } else { "No" }
 }
 
+// What follows from the views. Only a judge's own view is called undecided.
+pub fn finding_name(finding: Side?) -> Str {
+  if finding is none { "Open" } else { view_name(finding) }
+}
+
 // A class for the color of a side, or of neither.
 pub fn tone(view: Side?) -> Literal {
   side = view else return "for-neither"

@@ -79,7 +79,9 @@ view OpinionCard(title: Str, opinion: Opinion, children: view(), ...article) {
       for line in desk.lines key line.id {
         if opinion.grounds.has(line.id) {
           <li>
-            <b class="toned">{wording.view_name(opinion.side)}</b> " "
+            <b class="toned">
+              {if opinion.side == :yes { "Accepts" } else { "Rejects" }}
+            </b> " "
             <span><Citation line={line}/></span>
           </li>
         }

@@ -20,15 +20,17 @@ test "a split bench has no majority opinion" {
     "Dissent",
     "Brandt, for Okafor",
   ]
-  expect tab.texts(css(".opinion-plurality li"))
-    == ["No 2.1 The gangway was too dimly lit", "No 2.2 The crew should have warned of the swell"]
+  expect tab.texts(css(".opinion-plurality li")) == [
+    "Rejects 2.1 The gangway was too dimly lit",
+    "Rejects 2.2 The crew should have warned of the swell",
+  ]
   expect tab.count(css(".opinion-plurality .joins")) == 2
   expect tab.count(css(".opinion-plurality .joins:is(:nth-child(3), :nth-child(4))")) == 2
   expect tab.texts(css(".patchwork li")) == [
-    "Yes 1 The ferry line owed her a duty of care",
-    "Yes 2.1 The gangway was too dimly lit",
-    "Yes 3.1 It was buried in fine print",
-    "Yes 3.2 She had no other way to cross",
+    "Accepts 1 The ferry line owed her a duty of care",
+    "Accepts 2.1 The gangway was too dimly lit",
+    "Accepts 3.1 It was buried in fine print",
+    "Accepts 3.2 She had no other way to cross",
   ]
 }
 
@@ -47,10 +49,10 @@ test "a pieced-together ground has a majority without the undecided" {
   tab = open_tab("/")
   enter_views(tab, view_of(1, 5), "u")
   expect tab.texts(css(".patchwork li")) == [
-    "Yes 1 The ferry line owed her a duty of care",
-    "Yes 2.1 The gangway was too dimly lit",
-    "Yes 3.1 It was buried in fine print",
-    "Yes 3.2 She had no other way to cross",
+    "Accepts 1 The ferry line owed her a duty of care",
+    "Accepts 2.1 The gangway was too dimly lit",
+    "Accepts 3.1 It was buried in fine print",
+    "Accepts 3.2 She had no other way to cross",
   ]
 }
 

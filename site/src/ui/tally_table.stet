@@ -86,9 +86,7 @@ view IssueLabel(row: Row, issue: Issue) {
 
 // What follows from the views, which can't be set directly.
 view Finding(side: Side?) {
-  <span class="finding {wording.tone(side)}">
-    if side is none { "Open" } else { {wording.view_name(side)} }
-  </span>
+  <span class="finding {wording.tone(side)}">{wording.finding_name(side)}</span>
 }
 
 view Count(issue: Issue, method: Method) {
@@ -96,9 +94,7 @@ view Count(issue: Issue, method: Method) {
   side = tally.winner(method, issue, judges, views)
 
   <span class="result {wording.tone(side)}">
-    <b>
-      if side is none { "Open" } else { {wording.view_name(side)} }
-    </b>
+    <b>{wording.finding_name(side)}</b>
     " "
     if method == :by_judge or issue.is_point() {
       <small>

@@ -104,7 +104,7 @@ view Courthouse() {
     for line in pillars key line.id {
       issue = outline.find(line.id) else continue
       side = tally.winner(:by_issue, issue, desk.judges, desk.appeal.views)
-      label = "{wording.cited(line.number, line.title)}: {wording.view_name(side)}"
+      label = "{wording.cited(line.number, line.title)}: {wording.finding_name(side)}"
       <div class="pillar {wording.tone(side)}" role="img" aria-label={label} data-tip={label}>
         {line.number}
       </div>

@@ -51,3 +51,10 @@ test "the number of issues needed follows the appeal's rule" {
   expect tab.texts(css(".detail"))
     == ["3 to allow the appeal, 2 to dismiss", "3 issues made out, 2 needed"]
 }
+
+test "a tied pillar is called open, as it is in the table" {
+  tab = open_tab("/")
+  enter_views(tab, view_of(1, 4), "u")
+  expect tab.attribute(css(".pillar.for-neither"), "data-tip") == "2 It breached that duty: Open"
+  expect tab.name_of(css(".pillar.for-neither")) == "2 It breached that duty: Open"
+}
