@@ -4,7 +4,7 @@ import json { Json }
 import ./meaning { wins }
 import ./outline { Issue, uses_of }
 import ./tally { Method }
-import ./views { Side, Views }
+import ./views { Settled, Side, Views }
 
 // Finding the opinions looks at every group of judges, which doubles with each seat.
 pub const max_judges = 9
@@ -42,6 +42,7 @@ pub data Appeal {
   outline: Outline,
   bench: Bench,
   views: Views = Views(),
+  settled: Settled = Settled(),
 }
 
 pub Appeal is Json

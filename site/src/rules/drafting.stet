@@ -12,24 +12,34 @@ spec fn has_cell(appeal: Appeal, cell: Cell) -> Bool {
   appeal.bench.any(judge => judge.id == cell.judge) and has_issue(appeal.outline, cell.point)
 }
 
-// What every edit promises. A judge who remains has the same view of each issue that remains, and
-// a judge or an issue that's new has no views at all.
+// What every edit promises. A judge who remains has the same view of each issue that remains,
+// settled or not as it was. A judge or an issue that's new has no views at all, and nothing
+// settled.
 spec fn keeps_views(before: Appeal, after: Appeal) -> Bool {
   every cell: Cell {
     if has_cell(after, cell) {
-      after.views.get(cell) == if has_cell(before, cell) { before.views.get(cell) } else { none }
+      after.views.get(cell) == (if has_cell(before, cell) { before.views.get(cell) } else { none })
+        and after.settled.has(cell) == (has_cell(before, cell) and before.settled.has(cell))
     }
   }
 }
 
 spec fn redrafts_outline(before: Appeal, after: Appeal) -> Bool {
-  keeps_views(before, after)
-    and identical(after, Appeal { ..before, outline: after.outline, views: after.views })
+  keeps_views(before, after) and identical(after, Appeal {
+    ..before,
+    outline: after.outline,
+    views: after.views,
+    settled: after.settled,
+  })
 }
 
 spec fn reseats_bench(before: Appeal, after: Appeal) -> Bool {
-  keeps_views(before, after)
-    and identical(after, Appeal { ..before, bench: after.bench, views: after.views })
+  keeps_views(before, after) and identical(after, Appeal {
+    ..before,
+    bench: after.bench,
+    views: after.views,
+    settled: after.settled,
+  })
 }
 
 // The place that follows this issue, under the same heading. The whole appeal has none.
@@ -154,6 +164,7 @@ pub fn set_bench(edit appeal: Appeal, judges: List<Judge>) -> Bool {
   }
 
   appeal.views.retain((cell, _) => staying.has(cell.judge))
+  appeal.settled.retain(cell => staying.has(cell.judge))
   appeal.bench = bench
   true
 }
@@ -171,6 +182,7 @@ fn set_outline(edit appeal: Appeal, outline: Issue) -> Bool {
   }
 
   appeal.views.retain((cell, _) => staying.has(cell.point))
+  appeal.settled.retain(cell => staying.has(cell.point))
   appeal.outline = checked
   prove every cell: Cell {
     appeal.views.get(cell)

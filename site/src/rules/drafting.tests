@@ -1,5 +1,6 @@
 import ../examples
 import ./appeal { max_depth, max_issues }
+import ./settling
 import ./views { Side }
 
 // The ids, nested as in "1(2 3(4 5))".
@@ -54,6 +55,13 @@ test "a file's stray views aren't inherited either" {
   expect appeal.views == examples.contract().views
 }
 
+test "nor are its stray marks" {
+  var appeal = examples.contract()
+  appeal.settled = Set.of([Cell { judge: 4, point: 2 }, Cell { judge: 1, point: 4 }])
+  expect add_judge(edit appeal) == 4 and add_point(edit appeal, Place { parent: 1 }) == 4
+  expect appeal.settled.is_empty()
+}
+
 test "the limits refuse a change and leave the appeal whole" {
   var appeal = Appeal.blank(), deepest = 2
   while add_judge(edit appeal) is not none {}
@@ -85,7 +93,12 @@ fn rows_of(issue: Issue, parent: Int? = none) -> List<Row> {
     + issue.parts.flat_map(part => rows_of(part, issue.id))
 }
 
-data Model { rows: List<Row>, judges: List<Int>, views: List<(Cell, Side)> }
+data Model {
+  rows: List<Row>,
+  judges: List<Int>,
+  views: List<(Cell, Side)>,
+  settled: List<Cell> = [],
+}
 
 fn Model.has_row(self, id: Int) -> Bool { @rows.any(row => row.id == id) }
 
@@ -110,6 +123,8 @@ type Edit =
   | seat
   | unseat(SomeId)
   | vote(SomeId, SomeId, Side)
+  | settle(SomeId, SomeId)
+  | clear
 
 // Makes an edit in both, and says whether they agreed about allowing it.
 fn make(edit appeal: Appeal, edit model: Model, step: Edit) -> Bool {
@@ -155,12 +170,28 @@ fn make(edit appeal: Appeal, edit model: Model, step: Edit) -> Bool {
       if model.judges.size > 1 { model.judges.retain(judge => judge != id) }
     }
     :vote(judge, point, side) => if model.judges.has(judge) and model.has_row(point) {
-      appeal.views[Cell { judge, point }] = side
+      settling.set_view(edit appeal, Cell { judge, point }, side)
+      if model.settled.has(Cell { judge, point }) { return true }
       model.views.retain(((cell, _)) => cell != Cell { judge, point })
       model.views.push((Cell { judge, point }, side))
     }
+    :settle(judge, point) => if model.judges.has(judge) and model.has_row(point) {
+      cell = Cell { judge, point }
+      settling.toggle(edit appeal, [cell])
+      if model.settled.find(cell) is some(at) {
+        model.settled.remove(at)
+      } else {
+        model.settled.push(cell)
+      }
+    }
+    :clear => {
+      settling.clear_views(edit appeal)
+      model.views = model.views.filter(((cell, _)) => model.settled.has(cell))
+    }
   }
 
+  model.settled =
+    model.settled.filter(cell => model.judges.has(cell.judge) and model.has_row(cell.point))
   model.views =
     model.views.filter(((cell, _)) => model.judges.has(cell.judge) and model.has_row(cell.point))
   true
@@ -179,5 +210,6 @@ test "any run of edits does what it would to a flat list" (steps: List<Edit>) {
     expect rows_of(appeal.outline).sorted_by(row => row.parent else 0)
       == model.rows.sorted_by(row => row.parent else 0)
     expect appeal.judges() == model.judges and appeal.views == Map.of(model.views, view => view)
+    expect appeal.settled == Set.of(model.settled)
   }
 }

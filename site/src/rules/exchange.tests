@@ -1,6 +1,7 @@
 import ../examples
 import ./appeal { Judge }
-import ./helpers { random_problem }
+import ./docket { Docket }
+import ./helpers { random_problem, some_settled }
 
 fn expect_round_trip(seed: u64, words: Str) {
   it = random_problem(seed, 24)
@@ -21,6 +22,7 @@ fn expect_round_trip(seed: u64, words: Str) {
     outline: it.outline,
     bench,
     views: it.views,
+    settled: some_settled(it, seed),
   }
 
   expect from_link_code(to_link_code(appeal)) == appeal
@@ -44,4 +46,14 @@ test "a link that's cut short or nested without end is refused" {
   code = to_link_code(examples.ferry())
   expect from_link_code(code[..code.size - 8]) is none
   expect from_file(`{"outline":` + `{"id":1,"title":"","parts":[`.repeat(50_000)) is none
+}
+
+test "a file, a link or a docket from before views could be settled opens with nothing settled" {
+  text = `{"appellant":"Ng","respondent":"Ruiz","facts":"","outline":{"id":1,"title":"Ng wins","rule":"all","parts":[]},"bench":[{"id":1,"name":"Ferro"}],"views":[[{"judge":1,"point":1},"yes"]]}`
+  code = "eyJhcHBlbGxhbnQiOiJOZyIsInJlc3BvbmRlbnQiOiJSdWl6IiwiZmFjdHMiOiIiLCJvdXRsaW5lIjp7ImlkIjoxLCJ0aXRsZSI6Ik5nIHdpbnMiLCJydWxlIjoiYWxsIiwicGFydHMiOltdfSwiYmVuY2giOlt7ImlkIjoxLCJuYW1lIjoiRmVycm8ifV0sInZpZXdzIjpbW3sianVkZ2UiOjEsInBvaW50IjoxfSwieWVzIl1dfQ"
+  appeal = from_file(text) else panic("the page wrote this")
+  expect appeal.views.size == 1 and appeal.settled.is_empty()
+  expect from_link_code(code) == appeal
+  expect json.try_decode<Docket>(`{"entries":[{"id":0,"appeal":` + text + `}],"next_id":1}`)
+    == Docket.of([appeal])
 }

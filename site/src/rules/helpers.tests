@@ -1,7 +1,7 @@
 // Small appeals for the tests of the rules.
 import random
 import ./outline { Issue, Rule }
-import ./views { Cell, Side, Views }
+import ./views { Cell, Settled, Side, Views }
 
 pub data Problem { outline: Issue, judges: List<Int>, views: Views }
 
@@ -59,6 +59,13 @@ fn random_issue(edit rng: random.Rng, edit next_id: Int, point_count: Int) -> Is
 
 pub fn Problem.cells(self) -> List<Cell> {
   @judges.flat_map(judge => @outline.points().map(id => Cell { judge, point: id }))
+}
+
+// None, a few, half or most of a problem's views.
+pub fn some_settled(it: Problem, seed: u64) -> Settled {
+  var rng = random.new(~seed)
+  tenths = [0, 1, 3, 5, 8][rng.below(5)]
+  Set.of(it.cells().filter(_ => rng.below(10) < tenths))
 }
 
 // Every way to fill in all of these cells.

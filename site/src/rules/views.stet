@@ -27,3 +27,12 @@ pub fn record(edit views: Views, cell: Cell, side: Side?) {
 
   if side is some(chosen) { views[cell] = chosen } else { _ = views.swap_remove(cell) }
 }
+
+// The views that can't move. One that's undecided can be among them, and then stays undecided.
+pub type Settled = Set<Cell>
+
+pub spec fn keeps_settled(settled: Settled, before: Views, after: Views) -> Bool {
+  every cell: Cell {
+    if settled.has(cell) { after.get(cell) == before.get(cell) }
+  }
+}
