@@ -5,9 +5,10 @@ import widgets/toasts
 import ./examples
 import ./rules/appeal { Appeal }
 import ./rules/docket { Docket, to_json }
+import ./rules/settling
 import ./rules/split { changed_cells }
 import ./rules/typing { Field, wipes_text }
-import ./rules/views { Cell, Side, Views, record }
+import ./rules/views { Cell, Side, Views }
 
 live saved = storage.slot(
   "docket",
@@ -89,7 +90,15 @@ pub fn type_in(field: Field, text: Str) {
 
 pub fn end_typing() { @typing_in = none }
 
-pub fn set_view(cell: Cell, side: Side?) { change(it => record(edit it.views, cell, side)) }
+pub fn set_view(cell: Cell, side: Side?) {
+  if @appeal.settled.has(cell) {
+    return toasts.show("That view is settled. To change it, first click its lock or press S on it.")
+  }
+
+  change(it => settling.set_view(edit it, cell, side))
+}
+
+pub fn toggle_settled(cells: [Cell]) { change(it => settling.toggle(edit it, cells)) }
 
 pub fn adopt(views: Views) -> ignorable Bool {
   changed = changed_cells(@appeal.views, views)

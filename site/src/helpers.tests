@@ -1,5 +1,5 @@
 // Ways to read and work the page, for the page tests.
-import test_tabs { BrowserTab, css }
+import test_tabs { BrowserTab, css, open_tab }
 
 pub fn view_of(judge: Int, point: Int) -> Text { css("#view-{judge}-{point}") }
 
@@ -20,4 +20,14 @@ pub fn case_name(tab: BrowserTab) -> Text { tab.texts(css("h1")).join("") }
 pub fn from_docket(tab: BrowserTab, words: Str) {
   tab.click("Appeals")
   tab.click(css("[role^=menuitem]", showing: words))
+}
+
+pub fn lock_of(judge: Int, point: Int) -> Text { css("#view-{judge}-{point} + .lock") }
+
+pub fn settle_judge(tab: BrowserTab, name: Str) { tab.click("Settle every view of {name}") }
+
+pub fn open_example(name: Str) -> BrowserTab {
+  tab = open_tab("/")
+  from_docket(tab, name)
+  tab
 }

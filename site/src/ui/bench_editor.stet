@@ -4,6 +4,7 @@ import extra/sortable { Sortable }
 import ../desk
 import ../rules/appeal { Judge, max_judges }
 import ../rules/drafting
+import ../rules/settling
 import ../rules/tally { majority }
 import ../wording
 
@@ -77,8 +78,8 @@ view Judges() {
       </button>
       <button
         class="ghost end"
-        disabled={desk.appeal.views.is_empty()}
-        on.click={desk.change(it => it.views.clear())}
+        disabled={desk.appeal.views.all((cell, _) => desk.appeal.settled.has(cell))}
+        on.click={desk.change(it => settling.clear_views(edit it))}
       >
         "Clear all views"
       </button>

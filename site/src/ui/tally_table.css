@@ -3,6 +3,7 @@
   margin: 0;
   padding: 0;
   --row-background: var(--sheet);
+  --lock-width: 1.3rem;
   background: var(--sheet);
   border: 1px solid var(--rule);
   border-radius: 12px;
@@ -15,12 +16,14 @@
 /* A long outline scrolls under the judges' names. */
 @media screen {
   .tally { max-height: max(88vh, 36rem); }
+  .finding { margin-inline-end: var(--lock-width); }
 }
 
 .tally :global(th), .tally :global(td) { height: auto; padding: 0.3rem 0.25rem; border-color: var(--rule); }
 .tally :global(th) { padding-block: 0.6rem; background: var(--sheet); text-align: center; white-space: normal; }
 .tally :global(th:first-child), .tally :global(td:first-child) { width: 100%; padding-inline: 0.9rem 0.5rem; text-align: start; }
 .tally :global(td.judge), .tally :global(td.count) { text-align: center; }
+.tally :global(td.judge) { padding-inline: 0.25rem 0; }
 .tally :global(th:nth-last-child(2)), .tally :global(td:nth-last-child(2)) { padding-inline-start: 0.6rem; border-inline-start: 1px solid var(--rule); }
 .tally :global(th:last-child), .tally :global(td:last-child) { padding-inline-end: 0.6rem; }
 .tally :global(tr:has(.heading)) { --row-background: color-mix(in srgb, var(--rule) 28%, var(--sheet)); }
@@ -30,6 +33,7 @@
 .issue-number { flex: none; color: var(--muted-foreground); font-size: 0.8rem; }
 .issue-title { margin-inline-end: 0.25rem; font: 1rem/1.25 var(--font-heading); }
 .heading .issue-title, .whole .issue-title { font-weight: 700; }
+.point-lock { align-self: center; margin-inline: auto -0.3rem; }
 .needs, .splits { display: inline-block; margin-inline-end: 0.2rem; font-size: 0.75rem; white-space: nowrap; }
 .needs { color: var(--muted-foreground); }
 .splits { padding: 0 0.45rem; border-radius: 1rem; background: var(--gold-soft); color: var(--gold); font-weight: 600; }
@@ -40,11 +44,13 @@
 .result small { color: inherit; font-variant-numeric: tabular-nums; }
 .tally :global(tr:has(.whole)) .result { background: var(--tone); color: var(--sheet); }
 
-.hint { margin: 0.6rem 0.2rem 0; color: var(--muted-foreground); font-size: 0.8rem; }
+.under-table { display: flex; gap: 1rem; justify-content: space-between; align-items: start; margin: 0.6rem 0.2rem 0; }
+.under-table button { flex: none; }
+.hint { margin: 0; color: var(--muted-foreground); font-size: 0.8rem; }
 
 @media (max-width: 40rem), print {
   .tally { scroll-padding-inline: 14.5rem 2.5rem; }
-  .tally :global(th), .tally :global(td) { padding-inline: 0.12rem; }
+  .tally :global(th), .tally :global(td), .tally :global(td.judge) { padding-inline: 0.12rem; }
   .tally :global(th) { font-size: 0.7rem; }
   .tally :global(th:first-child), .tally :global(td:first-child) { padding-inline: 0.5rem 0.3rem; }
   .issue { --indent: 9px; gap: 0.3rem; min-width: 7rem; }
@@ -68,5 +74,5 @@
 
   /* With seven judges or more, a column is too narrow for most names, so they run up it. */
   .tally :global(tr:has(th:nth-child(10)) th:not(:first-child, :nth-last-child(-n + 2)) > span) { display: inline-block; writing-mode: sideways-lr; white-space: nowrap; }
-  .how-to { display: none; }
+  .how-to, .under-table button { display: none; }
 }

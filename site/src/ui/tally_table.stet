@@ -1,13 +1,16 @@
 // The outline down the side and the judges across the top. Each column rolls down to one judge's
 // conclusion, and each row rolls across to the two counts.
 import fields
+import icons { Icon }
 import extra/data_table { Query }
 import ../desk
 import ../rules/appeal { max_issues }
 import ../rules/outline { Issue }
+import ../rules/settling
 import ../rules/tally { Method }
 import ../rules/views { Cell, Side }
 import ../wording
+import ./lock { Lock }
 import ./view_button { ViewButton }
 
 data Row { id: Int, number: Text, depth: Int, title: Text }
@@ -30,15 +33,44 @@ pub view TallyTable() {
   live table = data_table.table(@rows, row => "{row.id}", @columns, Query { page_size: max_issues })
 
   <data_table.Table table={@table} label="Views and counts" cards={false} class="tally pin-first">
+    view header(index, column) {
+      if column.field.to_int() is some(judge) {
+        <JudgeHeader judge={judge} name={column.label}/>
+      } else {
+        <data_table.Header table={@table} index={index} column={column}/>
+      }
+    }
     view cell(row, field) { <TallyCell row={row} field={field}/> }
   </data_table.Table>
-  <p class="hint">
-    <span class="how-to narrow-only">"Scroll the table sideways for its two counts. "</span>
-    <span class="how-to">
-      "Click a view to change it, or type Y, N or U (undecided) down a column. "
-    </span>
-    "Votes read yes–no, and it takes {tally.majority(desk.judges.size)} of {desk.judges.size} to win one."
-  </p>
+  <div class="under-table">
+    <p class="hint">
+      <span class="how-to narrow-only">"Scroll the table sideways for its two counts. "</span>
+      <span class="how-to">
+        "Click a view to change it, or type Y, N or U (undecided) down a column. "
+        "To settle one that can’t move, click its lock or press S. "
+      </span>
+      "Votes read yes–no, and it takes {tally.majority(desk.judges.size)} of {desk.judges.size} to win one."
+      if not desk.appeal.settled.is_empty() { " A view with a closed lock is settled." }
+    </p>
+    <button
+      class="ghost small"
+      disabled={desk.appeal.settled.is_empty()}
+      on.click={desk.change(it => settling.unsettle_all(edit it))}
+    >
+      <Icon name={icons.lock_open}/>"Unsettle all"
+    </button>
+  </div>
+}
+
+view JudgeHeader(judge: Int, name: Str) {
+  <th scope="col" class="judge" aria-label={name}>
+    <span>{name}</span>
+    <Lock
+      cells={settling.views_of_judge(desk.appeal, judge)}
+      label="every view of {name}"
+      data-tip="Settle or unsettle this judge"
+    />
+  </th>
 }
 
 fn drawn_column(field: Str, label: Str, cell_class: HtmlName) -> data_table.Column {
@@ -81,6 +113,14 @@ view IssueLabel(row: Row, issue: Issue) {
         " " <small class="splits">"Counts differ"</small>
       }
     </div>
+    if issue.is_point() {
+      <Lock
+        cells={settling.views_of_point(desk.appeal, row.id)}
+        label="every view on {wording.cited(row.number, row.title)}"
+        class="point-lock"
+        data-tip="Settle or unsettle this point"
+      />
+    }
   </div>
 }
 

@@ -4,6 +4,7 @@ import ../helpers { rows, view_of }
 import ../rules/appeal { Appeal, Judge }
 import ../rules/drafting { Place, add_point }
 import ../rules/exchange { to_link_code }
+import ../rules/views { Cell }
 
 with test_tabs
 
@@ -93,7 +94,8 @@ fn shapes() -> List<Appeal> {
   for base in [examples.ferry(), deep] {
     for (size, name) in [(1, "Li"), (5, "Featherstonehaugh"), (9, "Li"), (9, "Satterfield")] {
       bench = List.filled_by(size, seat => Judge { id: seat + 1, name: "{name}{seat}" })
-      all.push(Appeal { ..base, bench })
+      settled = Set.of(bench.map(judge => Cell { judge: judge.id, point: 2 }))
+      all.push(Appeal { ..base, bench, settled })
     }
   }
 

@@ -1,5 +1,8 @@
+.view-and-lock { position: relative; display: inline-flex; align-items: center; vertical-align: middle; }
+
 .view {
-  width: 3.3rem;
+  width: 2.55rem;
+  min-width: 0;
   min-height: 1.9rem;
   padding: 0;
   border: 1px solid color-mix(in srgb, var(--tone) 35%, transparent);
@@ -12,6 +15,7 @@
 
 .view:hover { border-color: var(--tone); }
 .view.for-neither { border-style: dashed; background: none; }
+.view.settled { border: 3px double var(--tone); cursor: default; }
 .view.marked { box-shadow: 0 0 0 2px var(--sheet), 0 0 0 4px var(--gold); }
 
 .view.changed { position: relative; }
@@ -26,5 +30,10 @@
 }
 
 @media (max-width: 40rem), print {
-  .view { width: 2.3rem; min-width: 0; font-size: 0.78rem; }
+  .view { width: 2.3rem; font-size: 0.78rem; }
+}
+
+/* Paper has no room for a lock beside each view, so a settled one wears it on its corner. */
+@media print {
+  .view.settled + .view-lock { position: absolute; inset: -4px -1px auto auto; display: grid; width: 0.85rem; height: 0.85rem; background: var(--sheet); }
 }

@@ -2,22 +2,29 @@
 import ../desk
 import ../rules/views { Cell, Side }
 import ../wording
+import ./lock { Lock }
 import ./reversals
 
 pub view ViewButton(cell: Cell, label: Str) {
   live side = desk.appeal.views.get(cell)
+  live is_settled = desk.appeal.settled.has(cell)
+  live name = "{wording.judge_name(desk.appeal, cell.judge)} on {label}"
 
-  <button
-    id="view-{cell.judge}-{cell.point}"
-    class="view {wording.tone(@side)}"
-    class.marked={reversals.marked.has(cell)}
-    class.changed={desk.just_changed.has(cell)}
-    aria-label="{wording.judge_name(desk.appeal, cell.judge)} on {label}: {wording.view_name(@side)}"
-    on.click={desk.set_view(cell, next_view(@side))}
-    on.keydown={if press(cell, event) { event.prevent_default() }}
-  >
-    if @side is none { "?" } else { {wording.view_name(@side)} }
-  </button>
+  <div class="view-and-lock" on.keydown={if press(cell, event) { event.prevent_default() }}>
+    <button
+      id="view-{cell.judge}-{cell.point}"
+      class="view {wording.tone(@side)}"
+      class.settled={@is_settled}
+      class.marked={reversals.marked.has(cell)}
+      class.changed={desk.just_changed.has(cell)}
+      aria-label="{@name}: {wording.view_name(@side)}{if @is_settled { ", settled" } else { "" }}"
+      on.click={desk.set_view(cell, next_view(@side))}
+    >
+      if @side is none { "?" } else { {wording.view_name(@side)} }
+    </button>
+    // The keyboard has S, so Tab goes straight on to the next view.
+    <Lock cells={[cell]} label={@name} class="view-lock" tabindex="-1"/>
+  </div>
 }
 
 fn next_view(current: Side?) -> Side? {
@@ -32,6 +39,7 @@ fn press(cell: Cell, key: KeyEvent) -> Bool {
     "y" => enter(cell, :yes)
     "n" => enter(cell, :no)
     "u" | "?" => enter(cell, none)
+    "s" => if not key.repeat { desk.toggle_settled([cell]) }
     "arrowup" => move_focus(cell, 0, -1)
     "arrowdown" => move_focus(cell, 0, 1)
     "arrowleft" => move_focus(cell, -1, 0)
