@@ -171,9 +171,9 @@ test "on any appeal, the page shows the rules' answers and each Apply keeps its 
       count = if offer.method == :by_judge { "judge by judge" } else { "issue by issue" }
       tab.click("Apply for {party(offer.side)}, {count}")
       expect winners(tab)[Int(offer.method)] == "{party(offer.side)} wins"
-      expect tab.count(css(".view.changed")) == offer.changes.size
-      expect_table(tab, offer.applied)
-      expect_verdict(tab, offer.applied)
+      expect tab.count(css(".view.changed")) == offer.ways[0].changes.size
+      expect_table(tab, offer.ways[0].applied)
+      expect_verdict(tab, offer.ways[0].applied)
       tab.click("Undo")
     }
 

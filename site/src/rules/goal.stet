@@ -1,9 +1,9 @@
-// What a side needs in order to win, and the fewest changed views that would give it that.
+// What a side needs in order to win, and the smallest sets of changed views that would give it that.
 //
 // Either count comes down to "so many of these", nested, with single views at the bottom. No view
 // is in two branches, so the cheapest way to meet a goal is to meet its cheapest parts.
 import ./meaning { keeps_support }
-import ./views { Cell, Side, Views }
+import ./views { Cell, Settled, Side, Views, keeps_settled }
 
 part goal_lemmas
 
@@ -32,45 +32,76 @@ pub spec fn adopts(changes: [Cell], side: Side, before: Views, after: Views) -> 
   keeps_support(side, before, after) and every cell in changes { after.get(cell) == side }
 }
 
-// Any views that adopt the changes meet the goal, and none meet it with fewer.
-pub spec fn is_cheapest(
-  changes: [Cell],
-  goal: Goal,
-  side: Side,
-  before: Views,
-  after: Views,
-) -> Bool {
-  (if adopts(changes, side, before, after) { is_met(goal, side, after) })
-    and (if is_met(goal, side, after) { changes.size <= differences(goal, before, after) })
+// Whether these are real changes, and of views that are free to move.
+pub spec fn are_movable(changes: [Cell], side: Side, views: Views, settled: Settled) -> Bool {
+  every cell in changes { views.get(cell) != side and not settled.has(cell) }
 }
 
-// One part of a quota, and what it would take to meet it.
-data Offer { part: ProofOnly<Goal>, changes: List<Cell> }
-
-fn offer_for(part: Goal, take changes: List<Cell>) -> Offer {
-  Offer { part: proof_only(part), changes }
+// Views that adopt any of these ways meet the goal.
+spec fn are_enough(ways: [List<Cell>], goal: Goal, side: Side, before: Views, after: Views) -> Bool {
+  every way in ways {
+    if adopts(way, side, before, after) { is_met(goal, side, after) }
+  }
 }
 
-// Where several ways are equally cheap, this takes the parts that come first.
-pub fn cheapest(goal: Goal, side: Side, views: Views) -> List<Cell> {
-  claim every after: Views { is_cheapest(result, goal, side, views, after) }
-  claim every cell in result { views.get(cell) != side }
+// One part of a quota, and the ways to meet it, each of which has `cost` changes.
+data Offer { part: ProofOnly<Goal>, cost: Int, ways: List<List<Cell>> }
 
-  match goal {
-    :one_view(cell) => if views.get(cell) == side { [] } else { [cell] }
-    :enough_of(quota) => {
-      offers = quota.parts.map(part => offer_for(part, cheapest(part, side, views)))
-      spec unranked = offers
-      ranked = offers.sorted_by(offer => offer.changes.size)
-      changes = ranked[..quota.needed].flat_map(offer => offer.changes)
-      proof joined_offers(ranked[..quota.needed], side, views)
-      prove every after: Views { is_cheapest(changes, goal, side, views, after) } by {
-        same_parts(quota.parts, unranked, ranked, side, views, after)
-        first_offers_suffice(ranked, quota.needed, changes, side, views, after)
-        first_offers_cost_least(ranked, quota.needed, side, views, after)
-      }
+fn offer_for(part: Goal, take ways: List<List<Cell>>) -> Offer {
+  Offer { part: proof_only(part), cost: ways.first()?.size else 0, ways }
+}
 
-      changes
+// Up to `limit` of the smallest sets of changes that meet the goal. The first of them takes the
+// parts that come first. There are none if the settled views put the goal out of reach.
+pub fn cheapest(goal: Goal, side: Side, views: Views, settled: Settled, limit: Int) -> List<List<Cell>> {
+  require limit >= 1
+  claim if settled.is_empty() { not result.is_empty() }
+  claim every way in result { way.size == result[0].size and are_movable(way, side, views, settled) }
+  claim every after: Views { are_enough(result, goal, side, views, after) }
+  claim every after: Views {
+    if keeps_settled(settled, views, after) and is_met(goal, side, after) {
+      not result.is_empty() and result[0].size <= differences(goal, views, after)
     }
   }
+
+  match goal {
+    :one_view(cell) => {
+      if views.get(cell) == side { [[]] } else if settled.has(cell) { [] } else { [[cell]] }
+    }
+    :enough_of(quota) => {
+      offers = quota.parts.map(part => offer_for(part, cheapest(part, side, views, settled, limit)))
+      ranked = offers.filter(offer => not offer.ways.is_empty()).sorted_by(offer => offer.cost)
+      if ranked.size < quota.needed { return [] }
+      combine(ranked, quota.needed, limit)
+    }
+  }
+}
+
+// The ways to take `needed` of these offers that cost no more than the first `needed` do.
+fn combine(ranked: [Offer], needed: Int, limit: Int) -> List<List<Cell>> {
+  require 0 <= needed <= ranked.size and limit >= 1
+
+  if needed == 0 { return [[]] }
+  (first, rest) = (ranked[0], ranked[1..])
+  var ways = pair_up(first.ways, combine(rest, needed - 1, limit), limit)
+
+  // The first can give up its place to one that's as cheap. If they're both free, that would only
+  // repeat the same changes.
+  if ways.size < limit and needed < ranked.size and first.cost > 0 and first.cost == ranked[needed].cost {
+    ways.append(combine(rest, needed, limit - ways.size))
+  }
+
+  ways
+}
+
+fn pair_up(starts: [List<Cell>], ends: [List<Cell>], limit: Int) -> List<List<Cell>> {
+  var ways = List<List<Cell>>()
+  for start in starts {
+    for end in ends {
+      if ways.size == limit { return ways }
+      ways.push(start + end)
+    }
+  }
+
+  ways
 }

@@ -1,52 +1,11 @@
 part of goal
 
-// Why meeting the cheapest parts of a quota is enough, and why nothing is cheaper.
+// Why nothing is cheaper than meeting the cheapest parts of a quota.
 
-proof fn joined_offers(offers: [Offer], side: Side, views: Views) {
-  require every offer in offers {
-    every cell in offer.changes { views.get(cell) != side }
-  }
-
-  claim offers.flat_map(offer => offer.changes).size == offers.sum(offer => offer.changes.size)
-  claim every cell in offers.flat_map(offer => offer.changes) { views.get(cell) != side }
-
-  if offers.size > 0 { joined_offers(offers[..offers.size - 1], side, views) }
-}
-
-proof fn same_parts(
-  parts: [Goal],
-  offers: [Offer],
-  ranked: [Offer],
-  side: Side,
-  before: Views,
-  after: Views,
-) {
-  require offers.size == parts.size
-    and every i in 0..parts.size { identical(offers[i].part, parts[i]) }
-  require is_permutation(ranked, offers)
-  claim ranked.count(offer => is_met(offer.part, side, after))
-    == parts.count(part => is_met(part, side, after))
-  claim ranked.sum(offer => differences(offer.part, before, after))
-    == parts.sum(part => differences(part, before, after))
-}
-
-proof fn first_offers_suffice(
-  ranked: [Offer],
-  needed: Int,
-  changes: [Cell],
-  side: Side,
-  before: Views,
-  after: Views,
-) {
-  require 0 <= needed <= ranked.size
-  require changes == ranked[..needed].flat_map(offer => offer.changes)
-  require every offer in ranked { is_cheapest(offer.changes, offer.part, side, before, after) }
-  claim if adopts(changes, side, before, after) {
-    ranked.count(offer => is_met(offer.part, side, after)) >= needed
-  }
-
-  if adopts(changes, side, before, after) {
-    prove every offer in ranked[..needed] { adopts(offer.changes, side, before, after) }
+// If `after` meets the offer's part, the offer has a way that costs no more than `after` paid.
+spec fn is_no_dearer(offer: Offer, side: Side, before: Views, after: Views) -> Bool {
+  if is_met(offer.part, side, after) {
+    not offer.ways.is_empty() and offer.cost <= differences(offer.part, before, after)
   }
 }
 
@@ -61,12 +20,12 @@ proof fn first_offers_cost_least(
 ) {
   require 0 <= needed <= ranked.size
   require every j in 0..ranked.size {
-    every i in 0..j { ranked[i].changes.size <= ranked[j].changes.size }
+    every i in 0..j { ranked[i].cost <= ranked[j].cost }
   }
 
-  require every offer in ranked { is_cheapest(offer.changes, offer.part, side, before, after) }
+  require every offer in ranked { is_no_dearer(offer, side, before, after) }
   claim if ranked.count(offer => is_met(offer.part, side, after)) >= needed {
-    ranked[..needed].sum(offer => offer.changes.size)
+    ranked[..needed].sum(offer => offer.cost)
       <= ranked.sum(offer => differences(offer.part, before, after))
   }
 

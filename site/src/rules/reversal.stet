@@ -1,9 +1,9 @@
 // The fewest changed views that would hand a count to a given side.
-import ./goal { Goal, Quota, adopts, cheapest, differences, is_met }
+import ./goal { Goal, Quota, adopts, are_movable, cheapest, differences, is_met }
 import ./meaning { takes, wins }
 import ./outline { Issue }
 import ./tally { Method, majority }
-import ./views { Cell, Side, Views }
+import ./views { Cell, Settled, Side, Views, keeps_settled }
 
 // How many of the judges' views on an issue's points aren't the same in `before` and `after`.
 // Making up one's mind is a change, and so is becoming undecided.
@@ -18,35 +18,42 @@ pub spec fn changed_views(issue: Issue, judges: [Int], before: Views, after: Vie
   issue.parts.sum(part => changed_views(part, judges, before, after))
 }
 
+// Up to `limit` ways, all equally small.
 pub fn fewest_changes(
   method: Method,
   outline: Issue,
   side: Side,
   judges: [Int],
   views: Views,
-) -> List<Cell> {
-  require not judges.is_empty()
-
-  // These changes are enough.
-  claim every after: Views {
-    if adopts(result, side, views, after) { wins(method, outline, side, judges, after) }
+  settled: Settled,
+  limit: Int,
+) -> List<List<Cell>> {
+  require not judges.is_empty() and limit >= 1
+  claim if settled.is_empty() { not result.is_empty() }
+  claim every way in result {
+    way.size == result[0].size and are_movable(way, side, views, settled)
   }
 
-  // No fewer would do, whichever way each of them went.
+  // Each way is enough.
   claim every after: Views {
-    if wins(method, outline, side, judges, after) {
-      result.size <= changed_views(outline, judges, views, after)
+    every way in result {
+      if adopts(way, side, views, after) { wins(method, outline, side, judges, after) }
     }
   }
 
-  claim every cell in result { views.get(cell) != side }
+  // There's a way if any unsettled views would do, and no fewer would, whichever way each went.
+  claim every after: Views {
+    if keeps_settled(settled, views, after) and wins(method, outline, side, judges, after) {
+      not result.is_empty() and result[0].size <= changed_views(outline, judges, views, after)
+    }
+  }
 
   goal = match method {
     :by_judge => goal_by_judge(outline, side, judges)
     :by_issue => goal_by_issue(outline, side, judges)
   }
 
-  cheapest(goal, side, views)
+  cheapest(goal, side, views, settled, limit)
 }
 
 // The views once each of these has been changed to favor `side`.
@@ -66,15 +73,13 @@ pub proof fn a_suggestion_always_works(
   side: Side,
   judges: [Int],
   views: Views,
+  settled: Settled,
+  limit: Int,
 ) {
-  require not judges.is_empty()
-  claim wins(
-    method,
-    outline,
-    side,
-    judges,
-    with_changes(views, fewest_changes(method, outline, side, judges, views), side),
-  )
+  require not judges.is_empty() and limit >= 1
+  claim every way in fewest_changes(method, outline, side, judges, views, settled, limit) {
+    wins(method, outline, side, judges, with_changes(views, way, side))
+  }
 }
 
 fn goal_by_issue(issue: Issue, side: Side, judges: [Int]) -> Goal {

@@ -75,14 +75,18 @@ fn candidates(outline: Issue, judges: [Int], views: Views) -> List<Views> {
   // Reversing one count is often all that it takes, so each suggestion is tried.
   claim every side: Side {
     every method: Method {
-      result.has(with_changes(views, fewest_changes(method, outline, side, judges, views), side))
+      result.has(
+        with_changes(views, fewest_changes(method, outline, side, judges, views, Set(), 1)[0], side)
+      )
     }
   }
 
   var tried = List<Views>()
   for side in Side.all {
     for method in Method.all {
-      tried.push(with_changes(views, fewest_changes(method, outline, side, judges, views), side))
+      tried.push(
+        with_changes(views, fewest_changes(method, outline, side, judges, views, Set(), 1)[0], side)
+      )
     }
 
     if staged_split(outline, side, judges, views) is some(staged) {
@@ -139,8 +143,9 @@ fn staged_split(outline: Issue, side: Side, judges: [Int], views: Views) -> View
   other = side.opposite()
   var staged =
     with_changes(views, judges.flat_map(judge => line.map(point => Cell { judge, point })), side)
-  readiest =
-    judges.sorted_by(judge => fewest_changes(:by_issue, outline, other, [judge], views).size)
+  readiest = judges.sorted_by(
+    judge => fewest_changes(:by_issue, outline, other, [judge], views, Set(), 1)[0].size
+  )
   for judge in readiest[..majority(judges.size)] {
     open = line.filter(
       point => judges.count(each => holds(staged, each, point, other)) < spare_votes(judges.size)

@@ -6,9 +6,9 @@ import ../desk
 import ../rules/appeal { Appeal }
 import ../rules/outline { Line }
 import ../rules/split { can_split, changed_cells, find_split }
-import ../rules/suggestion { Suggestion, suggestions }
+import ../rules/suggestion { Suggestion, Way, suggestions }
 import ../rules/tally { Method }
-import ../rules/views { Cell }
+import ../rules/views { Cell, Side }
 import ../wording
 
 // The suggestion that has the pointer or the focus, whose views the table marks.
@@ -22,7 +22,7 @@ fn offered(method: Method) -> List<Suggestion> {
 }
 
 pub live marked: List<Cell> = if @pointed_at is some((method, at)) {
-  offered(method).get(at)?.changes else []
+  offered(method).get(at)?.ways.first()?.changes else []
 } else {
   []
 }
@@ -48,34 +48,43 @@ view Card(suggestion: Suggestion, at: Int) {
     on.focusin={@pointed_at = (@method, at)}
     on.focusout={@pointed_at = none}
   >
-    <h3>
-      <b class="toned">{suggestion.changes.size.with_noun("view", "views")}</b>
-      " would give " <b class="toned">{@party}</b> " the {wording.count_name(@method)}"
-    </h3>
-    <Changes suggestion={suggestion}/>
-    <footer>
-      <small>{afterward(suggestion.applied)}</small>
-      // Applying turns the card around, so the second click of a double click would undo the first.
-      <button
-        class="small"
-        aria-label="Apply for {@party}, {wording.method_name(@method).lower_ascii()}"
-        on.click={if event.click_count < 2 { apply(suggestion) }}
-      >
-        "Apply"
-      </button>
-    </footer>
+    if suggestion.ways.first() is some(way) {
+      <h3>
+        <b class="toned">{way.changes.size.with_noun("view", "views")}</b>
+        " would give " <b class="toned">{@party}</b> " the {wording.count_name(@method)}"
+      </h3>
+      <Changes way={way} side={suggestion.side}/>
+      <footer>
+        <small>{afterward(way.applied)}</small>
+        // Applying turns the card around, so the second click of a double click would undo the
+        // first.
+        <button
+          class="small"
+          aria-label="Apply for {@party}, {wording.method_name(@method).lower_ascii()}"
+          on.click={if event.click_count < 2 { apply(way) }}
+        >
+          "Apply"
+        </button>
+      </footer>
+    } else {
+      <h3>
+        "The settled views keep "
+        <b class="toned">{@party}</b>
+        " from the {wording.count_name(@method)}"
+      </h3>
+    }
   </article>
 }
 
 // A line for each judge who has to come over.
-view Changes(suggestion: Suggestion) {
+view Changes(way: Way, side: Side) {
   <ul>
     for judge in desk.judges {
-      points = desk.lines.filter(line => suggestion.changes.has(Cell { judge, point: line.id }))
+      points = desk.lines.filter(line => way.changes.has(Cell { judge, point: line.id }))
       if points.is_empty() { continue }
       <li>
         <b>{wording.judge_name(desk.appeal, judge)}</b>
-        " moves to {suggestion.side.name} on {named(points)}"
+        " moves to {side.name} on {named(points)}"
       </li>
     }
   </ul>
@@ -97,9 +106,9 @@ fn afterward(applied: Appeal) -> Str {
   "The counts would then agree."
 }
 
-fn apply(suggestion: Suggestion) {
+fn apply(way: Way) {
   @pointed_at = none
-  desk.adopt(suggestion.applied.views)
+  desk.adopt(way.applied.views)
 }
 
 view SplitOffer() {

@@ -1,5 +1,5 @@
 import test_tabs { BrowserTab, css, open_tab }
-import ../helpers { enter_views, from_docket, view_of, winners }
+import ../helpers { enter_views, from_docket, open_example, settle_judge, view_of, winners }
 
 with test_tabs
 
@@ -101,4 +101,13 @@ test "a suggestion warns when it would split the counts, or leave the other one 
     "Ferro moves to no on 1, “Their emails formed a contract”",
     "The other count would be open.",
   ]
+}
+
+test "a card says when the settled views keep its side from the count, and has no Apply" {
+  tab = open_example("Marsh")
+  for name in ["Gill", "Haddad"] { settle_judge(tab, name) }
+  expect tab.texts(css(".to-by_judge")) == ["The settled views keep Marsh from the count by judge"]
+  expect tab.count(css(".to-by_judge button")) == 0
+  tab.click("Apply for Lindqvist, issue by issue")
+  expect tab.attribute(css(".view.changed"), "id") == "view-1-2"
 }
