@@ -21,10 +21,27 @@ fn offered(method: Method) -> List<Suggestion> {
   if method == :by_judge { @by_judge } else { @by_issue }
 }
 
-pub live marked: List<Cell> = if @pointed_at is some((method, at)) {
-  offered(method).get(at)?.ways.first()?.changes else []
-} else {
-  []
+// How often "Another way" has been pressed on each card since the appeal last changed.
+var presses = Map<(Method, Side), Int>()
+
+task return_to_first_ways {
+  restart on desk.open_id, desk.appeal
+
+  @presses.clear()
+}
+
+// The place of the way that a card shows, unless it has none.
+fn shown(suggestion: Suggestion) -> Int? {
+  if suggestion.ways.is_empty() { return none }
+  (@presses.get((suggestion.method, suggestion.side)) else 0) % suggestion.ways.size
+}
+
+pub live marked: List<Cell> = pointed_changes() else []
+
+fn pointed_changes() -> List<Cell>? {
+  (method, at) = try @pointed_at
+  suggestion = try offered(method).get(at)
+  suggestion.ways[try shown(suggestion)].changes
 }
 
 pub view Reversals() {
@@ -40,6 +57,7 @@ pub view Reversals() {
 view Card(suggestion: Suggestion, at: Int) {
   live method = suggestion.method
   live party = wording.party(desk.appeal, suggestion.side)
+  live purpose = "{@party}, {wording.method_name(@method).lower_ascii()}"
 
   <article
     class="suggestion sheet {wording.tone(suggestion.side)} to-{@method.name}"
@@ -48,11 +66,27 @@ view Card(suggestion: Suggestion, at: Int) {
     on.focusin={@pointed_at = (@method, at)}
     on.focusout={@pointed_at = none}
   >
-    if suggestion.ways.first() is some(way) {
+    if shown(suggestion) is some(place) {
+      way = suggestion.ways[place]
       <h3>
         <b class="toned">{way.changes.size.with_noun("view", "views")}</b>
         " would give " <b class="toned">{@party}</b> " the {wording.count_name(@method)}"
       </h3>
+      // It's above the changes, so that it stays under the pointer however long they are.
+      if suggestion.ways.size > 1 {
+        <div class="ways">
+          <span aria-live="polite">
+            "Way {place + 1} of {suggestion.ways.size}{if suggestion.has_more_ways { "+" } else { "" }}"
+          </span>
+          <button
+            class="ghost small"
+            aria-label="Another way for {@purpose}"
+            on.click={step(suggestion, at)}
+          >
+            "Another way"<Icon name={icons.chevron_right}/>
+          </button>
+        </div>
+      }
       <Changes way={way} side={suggestion.side}/>
       <footer>
         <small>{afterward(way.applied)}</small>
@@ -60,7 +94,7 @@ view Card(suggestion: Suggestion, at: Int) {
         // first.
         <button
           class="small"
-          aria-label="Apply for {@party}, {wording.method_name(@method).lower_ascii()}"
+          aria-label="Apply for {@purpose}"
           on.click={if event.click_count < 2 { apply(way) }}
         >
           "Apply"
@@ -104,6 +138,11 @@ fn afterward(applied: Appeal) -> Str {
   }
 
   "The counts would then agree."
+}
+
+fn step(suggestion: Suggestion, at: Int) {
+  @presses.get_or_insert((suggestion.method, suggestion.side), 0) += 1
+  @pointed_at = (suggestion.method, at)
 }
 
 fn apply(way: Way) {
