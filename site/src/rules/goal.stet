@@ -1,4 +1,5 @@
-// What a side needs in order to win, and the smallest sets of changed views that would give it that.
+// What a side needs in order to win, and the smallest sets of changed views that would give it
+// that.
 //
 // Either count comes down to "so many of these", nested, with single views at the bottom. No view
 // is in two branches, so the cheapest way to meet a goal is to meet its cheapest parts.
@@ -38,7 +39,13 @@ pub spec fn are_movable(changes: [Cell], side: Side, views: Views, settled: Sett
 }
 
 // Views that adopt any of these ways meet the goal.
-spec fn are_enough(ways: [List<Cell>], goal: Goal, side: Side, before: Views, after: Views) -> Bool {
+spec fn are_enough(
+  ways: [List<Cell>],
+  goal: Goal,
+  side: Side,
+  before: Views,
+  after: Views,
+) -> Bool {
   every way in ways {
     if adopts(way, side, before, after) { is_met(goal, side, after) }
   }
@@ -53,10 +60,19 @@ fn offer_for(part: Goal, take ways: List<List<Cell>>) -> Offer {
 
 // Up to `limit` of the smallest sets of changes that meet the goal. The first of them takes the
 // parts that come first. There are none if the settled views put the goal out of reach.
-pub fn cheapest(goal: Goal, side: Side, views: Views, settled: Settled, limit: Int) -> List<List<Cell>> {
+pub fn cheapest(
+  goal: Goal,
+  side: Side,
+  views: Views,
+  settled: Settled,
+  limit: Int,
+) -> List<List<Cell>> {
   require limit >= 1
   claim if settled.is_empty() { not result.is_empty() }
-  claim every way in result { way.size == result[0].size and are_movable(way, side, views, settled) }
+  claim every way in result {
+    way.size == result[0].size and are_movable(way, side, views, settled)
+  }
+
   claim every after: Views { are_enough(result, goal, side, views, after) }
   claim every after: Views {
     if keeps_settled(settled, views, after) and is_met(goal, side, after) {
@@ -87,7 +103,10 @@ fn combine(ranked: [Offer], needed: Int, limit: Int) -> List<List<Cell>> {
 
   // The first can give up its place to one that's as cheap. If they're both free, that would only
   // repeat the same changes.
-  if ways.size < limit and needed < ranked.size and first.cost > 0 and first.cost == ranked[needed].cost {
+  if ways.size < limit
+      and needed < ranked.size
+      and first.cost > 0
+      and first.cost == ranked[needed].cost {
     ways.append(combine(rest, needed, limit - ways.size))
   }
 

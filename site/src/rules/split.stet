@@ -6,8 +6,9 @@
 import ./meaning { only_one_side_wins, takes }
 import ./outline { Issue }
 import ./reversal { fewest_changes, with_changes }
-import ./tally { Method, is_split, majority }
-import ./views { Cell, Side, Views, holds, record }
+import ./suggestion { max_ways }
+import ./tally { Method, carries, is_split, majority, prevails }
+import ./views { Cell, Settled, Side, Views, holds, keeps_settled, record }
 
 part split_lemmas
 
@@ -40,26 +41,28 @@ pub fn can_split(outline: Issue, bench_size: Size) -> Bool {
 }
 
 // Views that split the counts and are close to the present ones, though not always the closest.
-pub fn find_split(outline: Issue, judges: [Int], views: Views) -> Views? {
+// If some views are settled, it can miss a split.
+pub fn find_split(outline: Issue, judges: [Int], views: Views, settled: Settled) -> Views? {
   require not judges.is_empty()
-  claim if result is some(found) { is_split(outline, judges, found) }
-
-  // It takes nobody's view away, so `changed_cells` has all that it changes.
-  claim if result is some(found) { undecides_nobody(views, found) }
+  claim if result is some(found) {
+    is_split(outline, judges, found) and is_allowed(settled, views, found)
+  }
 
   // Of the splits that it tries, it takes one with the fewest changes.
-  claim every tried in candidates(outline, judges, views) {
+  claim every tried in candidates(outline, judges, views, settled) {
     if is_split(outline, judges, tried) {
       result is some(found) and distance(views, found) <= distance(views, tried)
     }
   }
 
-  splits = candidates(outline, judges, views).filter(tried => is_split(outline, judges, tried))
+  splits =
+    candidates(outline, judges, views, settled).filter(tried => is_split(outline, judges, tried))
   splits.min_by(split => changed_cells(views, split).size)
 }
 
-spec fn undecides_nobody(before: Views, after: Views) -> Bool {
-  every cell: Cell {
+// No settled view moves. Nor is anyone's view taken away, so `changed_cells` has all the changes.
+spec fn is_allowed(settled: Settled, before: Views, after: Views) -> Bool {
+  keeps_settled(settled, before, after) and every cell: Cell {
     if before.has(cell) { after.has(cell) }
   }
 }
@@ -68,29 +71,28 @@ spec fn distance(before: Views, after: Views) -> Int {
   after.keys().count(cell => after.get(cell) != before.get(cell))
 }
 
-fn candidates(outline: Issue, judges: [Int], views: Views) -> List<Views> {
+fn candidates(outline: Issue, judges: [Int], views: Views, settled: Settled) -> List<Views> {
   require not judges.is_empty()
-  claim every tried in result { undecides_nobody(views, tried) }
+  claim every tried in result { is_allowed(settled, views, tried) }
 
   // Reversing one count is often all that it takes, so each suggestion is tried.
   claim every side: Side {
     every method: Method {
-      result.has(
-        with_changes(views, fewest_changes(method, outline, side, judges, views, Set(), 1)[0], side)
-      )
+      every way in fewest_changes(method, outline, side, judges, views, settled, max_ways) {
+        result.has(with_changes(views, way, side))
+      }
     }
   }
 
   var tried = List<Views>()
   for side in Side.all {
     for method in Method.all {
-      tried.push(
-        with_changes(views, fewest_changes(method, outline, side, judges, views, Set(), 1)[0], side)
-      )
+      ways = fewest_changes(method, outline, side, judges, views, settled, max_ways)
+      tried.append(ways.map(way => with_changes(views, way, side)))
     }
 
-    if staged_split(outline, side, judges, views) is some(staged) {
-      tried.push(without_needless_changes(staged, outline, judges, views))
+    if staged_split(outline, side, judges, views, settled) is some(staged) {
+      tried.push(without_needless_changes(staged, side, outline, judges, views))
     }
   }
 
@@ -132,41 +134,128 @@ fn has_room(line: [Int], bench_size: Size) -> Bool {
   line.size * spare_votes(bench_size) >= majority(bench_size)
 }
 
-// Gives `side` the issue-by-issue count along its longest line, and has a majority of the judges
-// each reject one point of that line and everything outside it.
-fn staged_split(outline: Issue, side: Side, judges: [Int], views: Views) -> Views? {
-  claim if result is some(staged) { undecides_nobody(views, staged) }
+// Of the lines that a side can still win, the one with most room for judges to reject a point.
+fn roomiest_line(issue: Issue, side: Side, room: Map<Int, Int>) -> List<Int>? {
+  if issue.is_point() {
+    return if room.has(issue.id) { [issue.id] } else { none }
+  }
 
-  line = longest_line(outline, side)
-  if not has_room(line, judges.size) { return none }
+  lines = issue.parts.filter_map(part => roomiest_line(part, side, room))
+  if lines.size < issue.parts_needed(side) { return none }
+  joined(lines.sorted_by(line => -line.sum(point => room[point]))[..issue.parts_needed(side)])
+}
 
-  other = side.opposite()
-  var staged =
-    with_changes(views, judges.flat_map(judge => line.map(point => Cell { judge, point })), side)
-  readiest = judges.sorted_by(
-    judge => fewest_changes(:by_issue, outline, other, [judge], views, Set(), 1)[0].size
-  )
-  for judge in readiest[..majority(judges.size)] {
-    open = line.filter(
-      point => judges.count(each => holds(staged, each, point, other)) < spare_votes(judges.size)
-    )
-    rejected = open.first_where(point => holds(views, judge, point, other)) else open[0]
-    for point in outline.points() {
-      if point == rejected or not line.has(point) { staged[Cell { judge, point }] = other }
+// For each point that a side can still win, how many judges could reject it all the same.
+fn room_on_points(
+  outline: Issue,
+  side: Side,
+  judges: [Int],
+  views: Views,
+  settled: Settled,
+) -> Map<Int, Int> {
+  var room = Map<Int, Int>()
+  for point in outline.points() {
+    cells = judges.map(judge => Cell { judge, point })
+    if cells.count(cell => not settled.has(cell) or views.get(cell) == side)
+        >= majority(judges.size) {
+      against = cells.count(cell => not settled.has(cell) or views.get(cell) == side.opposite())
+      room[point] = min(against, spare_votes(judges.size))
     }
   }
 
-  staged
+  room
 }
 
-// Puts back each of the original views that the split can do without.
-fn without_needless_changes(split: Views, outline: Issue, judges: [Int], original: Views) -> Views {
-  claim if undecides_nobody(original, split) { undecides_nobody(original, result) }
+fn move_unsettled(edit views: Views, cells: [Cell], side: Side, settled: Settled) {
+  claim is_allowed(settled, old views, views)
+
+  for cell in cells {
+    if not settled.has(cell) { views[cell] = side }
+  }
+}
+
+// Gives `side` the issue-by-issue count along one line, and has a majority of the judges each
+// reject as little of that line as they can, and everything outside it.
+fn staged_split(
+  outline: Issue,
+  side: Side,
+  judges: [Int],
+  views: Views,
+  settled: Settled,
+) -> Views? {
+  claim if result is some(staged) { is_allowed(settled, views, staged) }
+
+  line = try roomiest_line(outline, side, room_on_points(outline, side, judges, views, settled))
+  other = side.opposite()
+  var staged = copy views, holdouts = 0
+  move_unsettled(
+    edit staged,
+    judges.flat_map(judge => line.map(point => Cell { judge, point })),
+    side,
+    settled,
+  )
+  for judge in readiest(outline, other, judges, views, settled) {
+    // The points that can spare this judge's vote, beginning with those that the judge rejects now.
+    spare = line
+      .filter(
+        point => judges.count(each => holds(staged, each, point, side)) > majority(judges.size)
+      )
+      .sorted_by(point => not holds(views, judge, point, other))
+    rejected = outline.points().filter(point => spare.has(point) or not line.has(point))
+    var trial = copy staged
+    move_unsettled(edit trial, rejected.map(point => Cell { judge, point }), other, settled)
+    if not carries(outline, other, [judge], trial) { continue }
+    for point in reverse spare {
+      cell = Cell { judge, point }
+      move_unsettled(edit trial, [cell], side, settled)
+      if not carries(outline, other, [judge], trial) {
+        move_unsettled(edit trial, [cell], other, settled)
+      }
+    }
+
+    staged = trial
+    holdouts += 1
+    if holdouts == majority(judges.size) { return staged }
+  }
+
+  none
+}
+
+// The judges who could come down on this side, beginning with those who need the fewest changes.
+fn readiest(
+  outline: Issue,
+  side: Side,
+  judges: [Int],
+  views: Views,
+  settled: Settled,
+) -> List<Int> {
+  costs = judges.filter_map(judge => {
+    ways = fewest_changes(:by_issue, outline, side, [judge], views, settled, 1)
+    (judge, (try ways.first()).size)
+  })
+
+  costs.sorted_by(((_, cost)) => cost).map(((judge, _)) => judge)
+}
+
+// Puts back each of the original views that the split can do without. `by_issue` is the side that
+// has that count. Putting a view back can only cost the side that it was changed for.
+fn without_needless_changes(
+  split: Views,
+  by_issue: Side,
+  outline: Issue,
+  judges: [Int],
+  original: Views,
+) -> Views {
+  claim every cell: Cell {
+    result.get(cell) == split.get(cell) or result.get(cell) == original.get(cell)
+  }
 
   var kept = copy split
   for cell in changed_cells(original, split) {
+    side = split[cell]
+    method: Method = if side == by_issue { :by_issue } else { :by_judge }
     record(edit kept, cell, original.get(cell))
-    if not is_split(outline, judges, kept) { record(edit kept, cell, split.get(cell)) }
+    if not prevails(method, outline, side, judges, kept) { kept[cell] = side }
   }
 
   kept

@@ -1,7 +1,7 @@
-import ./helpers { Problem, fillings, heading, point, problem, random_problem }
+import ./helpers { Problem, fillings, heading, point, problem, random_problem, some_settled }
 
 fn changes_to_split(it: Problem) -> Int? {
-  changed_cells(it.views, try find_split(it.outline, it.judges, it.views)).size
+  changed_cells(it.views, try find_split(it.outline, it.judges, it.views, Set())).size
 }
 
 test "a bench that's one view from a split is split by one view" {
@@ -26,10 +26,10 @@ test "a split leaves alone the views that it doesn't need" {
 
 test "a split changes only views in the table, and none if it's there already" (seed: u64) {
   it = random_problem(seed, 40)
-  found = find_split(it.outline, it.judges, it.views) else return
+  found = find_split(it.outline, it.judges, it.views, Set()) else return
   changed = it.cells().filter(cell => found.get(cell) != it.views.get(cell))
   expect Set.of(changed_cells(it.views, found)) == Set.of(changed)
-  expect find_split(it.outline, it.judges, found) == found
+  expect find_split(it.outline, it.judges, found, Set()) == found
 }
 
 test "one point, or one or two judges, can't be split" {
@@ -51,4 +51,23 @@ test "a split is said to be possible just when trying every set of views finds o
   it = random_problem(seed, 10)
   exists = fillings(Views(), it.cells()).any(views => is_split(it.outline, it.judges, views))
   expect can_split(it.outline, it.judges.size) == exists
+}
+
+test "a split leaves the settled views alone" (seed: u64) {
+  it = random_problem(seed, 60)
+  settled = some_settled(it, seed)
+  found = find_split(it.outline, it.judges, it.views, settled) else return
+  expect is_split(it.outline, it.judges, found)
+  expect settled.all(cell => found.get(cell) == it.views.get(cell))
+}
+
+test "a split goes round a line that's conceded, and judges who can't move" {
+  outline = heading(0, :any, [
+    heading(6, :all, [point(1), point(2), point(3)]),
+    heading(7, :all, [point(4), point(5)]),
+  ])
+  it = problem(outline, ["NNNYY", "NNNYY", "NNNYY", "NNNYY", "NNNYY", "NNNYY", "NNNYY"])
+  settled = Set.of(it.cells().filter(cell => cell.point <= 3 or cell.judge <= 3))
+  found = find_split(outline, it.judges, it.views, settled) else panic("there is a split")
+  expect changed_cells(it.views, found).size == 4
 }

@@ -5,7 +5,7 @@ import ./reversal { changed_views, fewest_changes, with_changes }
 import ./tally { Method }
 import ./views { Cell, Side, Views, keeps_settled }
 
-const max_ways = 20
+pub const max_ways = 20
 
 // A way carries the appeal that it leads to, so it can't be applied to views that it wasn't worked
 // out for.
@@ -68,7 +68,15 @@ spec fn gives_the_count(way: Way, appeal: Appeal, method: Method, side: Side) ->
 fn suggest(appeal: Appeal, method: Method, side: Side) -> Suggestion {
   claim result.side == side and keeps_its_word(result, appeal, method)
 
-  found = fewest_changes(method, appeal.outline, side, appeal.judges(), appeal.views, appeal.settled, max_ways + 1)
+  found = fewest_changes(
+    method,
+    appeal.outline,
+    side,
+    appeal.judges(),
+    appeal.views,
+    appeal.settled,
+    max_ways + 1,
+  )
   ways = found[..min(found.size, max_ways)].map(changes => way_for(appeal, changes, side))
   Suggestion { method, side, ways, has_more_ways: found.size > max_ways }
 }

@@ -168,8 +168,8 @@ view SplitOffer() {
 }
 
 fn split_the_counts() {
-  views = find_split(desk.appeal.outline, desk.judges, desk.appeal.views)
-    else panic("a split is offered only where there is one")
+  views = find_split(desk.appeal.outline, desk.judges, desk.appeal.views, desk.appeal.settled)
+    else return toasts.show("No split was found.")
   count = changed_cells(desk.appeal.views, views).size
   if desk.adopt(views) {
     toasts.show("Changed {count.with_noun("view", "views")} to split the counts.")

@@ -259,3 +259,21 @@ test "nine undecided judges on 99 points have many ways, until five of them are 
     "The settled views keep Respondent from the count by issue",
   ]
 }
+
+test "a split leaves a conceded point alone" {
+  tab = open_example("Vance")
+  tab.click("Settle every view on 1 Vance has standing to challenge it")
+  conceded = tab.texts(css(".view.settled"))
+  tab.click("Split the counts")
+  expect tab.is_visible("The counts split") and tab.texts(css(".view.settled")) == conceded
+}
+
+test "on a large bench, a search that finds no split changes nothing and says only that" {
+  tab = open_example("Vance")
+  for name in ["Ito", "Joshi", "Kerr", "Lund", "Moss"] { settle_judge(tab, name) }
+  before = tab.texts(css(".view"))
+  tab.click("Split the counts")
+  expect tab.is_visible("No split was found.") and tab.texts(css(".view")) == before
+  tab.click("Undo")
+  expect tab.count(css(".view.settled")) == 16
+}

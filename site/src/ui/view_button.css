@@ -1,4 +1,4 @@
-.view-and-lock { position: relative; display: inline-flex; align-items: center; vertical-align: middle; }
+.view-and-lock { display: inline-flex; align-items: center; vertical-align: middle; }
 
 .view {
   width: 2.55rem;
@@ -35,5 +35,6 @@
 
 /* Paper has no room for a lock beside each view, so a settled one wears it on its corner. */
 @media print {
+  .view-and-lock { position: relative; }
   .view.settled + .view-lock { position: absolute; inset: -4px -1px auto auto; display: grid; width: 0.85rem; height: 0.85rem; background: var(--sheet); }
 }
