@@ -26,9 +26,9 @@ pub fn problem(outline: Issue, ballots: [Str]) -> Problem {
 }
 
 // A problem of any shape, with at most `max_views` views to record.
-pub fn random_problem(seed: u64, max_views: Int) -> Problem {
+pub fn random_problem(seed: u64, max_views: Int, judge_count: Int? = none) -> Problem {
   var rng = random.new(seed), next_id = 0
-  bench_size = 1 + rng.below(min(max_views / 2, 9))
+  bench_size = judge_count else (1 + rng.below(min(max_views / 2, 9)))
   outline = random_issue(edit rng, edit next_id, max_views / bench_size)
   marks = ["YN", "YYNN-", "YYYN", "YN--"][rng.below(4)]
   var ballots = List<Text>()

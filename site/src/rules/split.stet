@@ -5,7 +5,8 @@
 // has to be long enough to spread those judges over.
 import ./meaning { only_one_side_wins, takes }
 import ./outline { Issue }
-import ./reversal { fewest_changes, with_changes }
+import ./reversal { changed_views, fewest_changes, with_changes }
+import ./split_search { fewest_moves, is_small }
 import ./suggestion { max_ways }
 import ./tally { Method, carries, is_split, majority, prevails }
 import ./views { Cell, Settled, Side, Views, holds, keeps_settled, record }
@@ -40,9 +41,52 @@ pub fn can_split(outline: Issue, bench_size: Size) -> Bool {
   has_room(for_yes, bench_size) or has_room(for_no, bench_size)
 }
 
+// Views that split the counts without moving a settled one.
+pub fn find_split(outline: Issue, judges: [Int], views: Views, settled: Settled) -> Views? {
+  require not judges.is_empty()
+  claim if result is some(found) {
+    is_split(outline, judges, found) and is_allowed(settled, views, found)
+  }
+
+  // On a small appeal it misses none, and none has fewer changes.
+  claim every rival: Views {
+    if judges.size <= 5
+        and outline.points().size <= 12
+        and keeps_settled(settled, views, rival)
+        and is_split(outline, judges, rival) {
+      result is some(found)
+        and distance(views, found) <= changed_views(outline, judges, views, rival)
+    }
+  }
+
+  if not is_small(outline, judges) { return near_split(outline, judges, views, settled) }
+  moves = try fewest_moves(outline, judges, views, settled)
+  var found = copy views
+  for move in moves { move_unsettled(edit found, [move.cell], move.side, settled) }
+  if not is_split(outline, judges, found) or changed_cells(views, found).size > moves.size {
+    panic("the search's moves make a split")
+  }
+
+  found
+}
+
+// Whether some views are settled, and are known to leave no split.
+pub fn is_ruled_out(outline: Issue, judges: [Int], views: Views, settled: Settled) -> Bool {
+  require not judges.is_empty()
+  claim every rival: Views {
+    if result and keeps_settled(settled, views, rival) { not is_split(outline, judges, rival) }
+  }
+
+  // This is asked after every change, so the quick search goes first.
+  not settled.is_empty()
+    and is_small(outline, judges)
+    and near_split(outline, judges, views, settled) is none
+    and fewest_moves(outline, judges, views, settled) is none
+}
+
 // Views that split the counts and are close to the present ones, though not always the closest.
 // If some views are settled, it can miss a split.
-pub fn find_split(outline: Issue, judges: [Int], views: Views, settled: Settled) -> Views? {
+fn near_split(outline: Issue, judges: [Int], views: Views, settled: Settled) -> Views? {
   require not judges.is_empty()
   claim if result is some(found) {
     is_split(outline, judges, found) and is_allowed(settled, views, found)

@@ -5,7 +5,7 @@ import widgets/toasts
 import ../desk
 import ../rules/appeal { Appeal }
 import ../rules/outline { Line }
-import ../rules/split { can_split, changed_cells, find_split }
+import ../rules/split { can_split, changed_cells, find_split, is_ruled_out }
 import ../rules/suggestion { Suggestion, Way, suggestions }
 import ../rules/tally { Method }
 import ../rules/views { Cell, Side }
@@ -153,10 +153,14 @@ fn apply(way: Way) {
 view SplitOffer() {
   <article class="split-offer">
     if can_split(desk.appeal.outline, desk.judges.size) {
-      <p>"Want a problem that could go either way?"</p>
-      <button class="primary" on.click={split_the_counts()}>
-        <Icon name={icons.split}/>"Split the counts"
-      </button>
+      if is_ruled_out(desk.appeal.outline, desk.judges, desk.appeal.views, desk.appeal.settled) {
+        <p>"The settled views leave no split."</p>
+      } else {
+        <p>"Want a problem that could go either way?"</p>
+        <button class="primary" on.click={split_the_counts()}>
+          <Icon name={icons.split}/>"Split the counts"
+        </button>
+      }
     } else if desk.judges.size < 3 {
       <p>"No views can split the counts here. That takes at least three judges."</p>
     } else {

@@ -118,6 +118,8 @@ test "a card says when the settled views keep its side from the count, and has n
   expect tab.attribute(css(".view.changed"), "id") == "view-1-2"
 }
 
+fn offer(tab: BrowserTab) -> List<Text> { tab.texts(css(".split-offer")) }
+
 fn another_way(tab: BrowserTab, card: Str) { tab.click(css("{card} .ways button")) }
 
 fn counters(tab: BrowserTab) -> List<Text> { tab.texts(css(".ways span")) }
@@ -195,6 +197,7 @@ test "a settled undecided view is in no way, and the line on the counts follows 
   enter_views(tab, view_of(2, 3), "u")
   tab.press_in(view_of(2, 3), "s")
   expect winners(tab) == ["No winner", "Marsh wins"]
+  expect offer(tab) == ["The settled views leave no split."]
   expect way_shown(tab, ".to-by_judge.for-yes") == "Haddad yes on 1"
   expect tab.count(css(".to-by_judge.for-yes .ways")) == 0
 
@@ -276,4 +279,27 @@ test "on a large bench, a search that finds no split changes nothing and says on
   expect tab.is_visible("No split was found.") and tab.texts(css(".view")) == before
   tab.click("Undo")
   expect tab.count(css(".view.settled")) == 16
+}
+
+test "a small appeal is split by the fewest unsettled views, or the page says that none would" {
+  tab = open_example("Marsh")
+  enter_views(tab, view_of(1, 2), "ynynnn")
+  tab.click("Split the counts")
+  expect tab.is_visible("The counts split") and tab.count(css(".view.changed")) == 2
+  tab.click("Undo")
+
+  settle_judge(tab, "Ferro")
+  tab.click("Split the counts")
+  expect tab.texts(css(".view")) == ["Yes", "Yes", "No", "No", "Yes", "Yes"]
+  for _ in 0..2 { tab.click("Undo") }
+
+  settle_judge(tab, "Haddad")
+  expect offer(tab) == ["The settled views leave no split."]
+}
+
+test "the settled views aren't blamed where no views could split the counts" {
+  tab = open_example("Marsh")
+  settle_judge(tab, "Ferro")
+  for button in ["Parties and judges", "Remove Gill", "Views and counts"] { tab.click(button) }
+  expect offer(tab) == ["No views can split the counts here. That takes at least three judges."]
 }
