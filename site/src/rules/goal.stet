@@ -55,6 +55,9 @@ spec fn are_enough(
 data Offer { part: ProofOnly<Goal>, cost: Int, ways: List<List<Cell>> }
 
 fn offer_for(part: Goal, take ways: List<List<Cell>>) -> Offer {
+  claim identical(result.part, part) and identical(result.ways, old ways)
+  claim result.ways.is_empty() or result.cost == result.ways[0].size
+
   Offer { part: proof_only(part), cost: ways.first()?.size else 0, ways }
 }
 
@@ -86,9 +89,56 @@ pub fn cheapest(
     }
     :enough_of(quota) => {
       offers = quota.parts.map(part => offer_for(part, cheapest(part, side, views, settled, limit)))
+      prove every offer in offers {
+        every own in offer.ways { are_movable(own, side, views, settled) }
+      }
+
+      prove every offer in offers {
+        if settled.is_empty() { not offer.ways.is_empty() }
+      }
+
+      prove every offer in offers {
+        every after: Views { are_enough(offer.ways, offer.part, side, views, after) }
+      }
+
+      prove every offer in offers {
+        every after: Views {
+          if keeps_settled(settled, views, after) { is_no_dearer(offer, side, views, after) }
+        }
+      }
+
       ranked = offers.filter(offer => not offer.ways.is_empty()).sorted_by(offer => offer.cost)
+      prove every after: Views {
+        if keeps_settled(settled, views, after) and is_met(goal, side, after) {
+          ranked.size >= quota.needed
+            and ranked[..quota.needed].sum(offer => offer.cost) <= differences(goal, views, after)
+        }
+      } by {
+        prove every offer in offers { is_no_dearer(offer, side, views, after) }
+        same_parts(quota.parts, offers, ranked, side, views, after)
+        first_offers_cost_least(ranked, quota.needed, side, views, after)
+      }
+
       if ranked.size < quota.needed { return [] }
-      combine(ranked, quota.needed, limit)
+      ways = combine(ranked, quota.needed, limit)
+      prove every way in ways { are_movable(way, side, views, settled) } by {
+        prove every offer in ranked {
+          every own in offer.ways { are_movable(own, side, views, settled) }
+        }
+
+        prove every cell in way { is_offered(cell, ranked) }
+      }
+
+      prove every after: Views { are_enough(ways, goal, side, views, after) } by {
+        same_parts(quota.parts, offers, ranked, side, views, after)
+        prove every way in ways {
+          if adopts(way, side, views, after) { is_met(goal, side, after) }
+        } by {
+          offers_taken_are_met(ranked, way, side, views, after)
+        }
+      }
+
+      ways
     }
   }
 }
@@ -96,10 +146,26 @@ pub fn cheapest(
 // The ways to take `needed` of these offers that cost no more than the first `needed` do.
 fn combine(ranked: [Offer], needed: Int, limit: Int) -> List<List<Cell>> {
   require 0 <= needed <= ranked.size and limit >= 1
+  proved require every offer in ranked {
+    not offer.ways.is_empty() and every way in offer.ways { way.size == offer.cost }
+  }
+
+  claim not result.is_empty()
+  claim every way in result { way.size == ranked[..needed].sum(offer => offer.cost) }
+  claim every way in result { offers_taken(way, ranked) >= needed }
+  claim every way in result {
+    every cell in way { is_offered(cell, ranked) }
+  }
 
   if needed == 0 { return [[]] }
   (first, rest) = (ranked[0], ranked[1..])
-  var ways = pair_up(first.ways, combine(rest, needed - 1, limit), limit)
+  ends = combine(rest, needed - 1, limit)
+  var ways = pair_up(first.ways, ends, limit)
+  prove every start in first.ways {
+    every end in ends { offers_taken(start + end, ranked) >= needed }
+  } by {
+    one_more_offer(start, end, ranked)
+  }
 
   // The first can give up its place to one that's as cheap. If they're both free, that would only
   // repeat the same changes.
@@ -114,6 +180,14 @@ fn combine(ranked: [Offer], needed: Int, limit: Int) -> List<List<Cell>> {
 }
 
 fn pair_up(starts: [List<Cell>], ends: [List<Cell>], limit: Int) -> List<List<Cell>> {
+  require limit >= 1
+  claim starts.is_empty() or ends.is_empty() or not result.is_empty()
+  claim every way in result {
+    any start in starts {
+      any end in ends { way == start + end }
+    }
+  }
+
   var ways = List<List<Cell>>()
   for start in starts {
     for end in ends {

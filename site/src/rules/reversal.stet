@@ -77,8 +77,12 @@ pub proof fn a_suggestion_always_works(
   limit: Int,
 ) {
   require not judges.is_empty() and limit >= 1
-  claim every way in fewest_changes(method, outline, side, judges, views, settled, limit) {
-    wins(method, outline, side, judges, with_changes(views, way, side))
+  claim if fewest_changes(method, outline, side, judges, views, settled, limit) returns ways {
+    every way in ways {
+      if with_changes(views, way, side) returns changed {
+        wins(method, outline, side, judges, changed)
+      }
+    }
   }
 }
 

@@ -122,25 +122,37 @@ fn candidates(outline: Issue, judges: [Int], views: Views, settled: Settled) -> 
   // Reversing one count is often all that it takes, so each suggestion is tried.
   claim every side: Side {
     every method: Method {
-      every way in fewest_changes(method, outline, side, judges, views, settled, max_ways) {
-        result.has(with_changes(views, way, side))
+      every reversed in reversals(method, outline, side, judges, views, settled) {
+        result.has(reversed)
       }
     }
   }
 
   var tried = List<Views>()
   for side in Side.all {
-    for method in Method.all {
-      ways = fewest_changes(method, outline, side, judges, views, settled, max_ways)
-      tried.append(ways.map(way => with_changes(views, way, side)))
-    }
-
+    tried.append(reversals(:by_judge, outline, side, judges, views, settled))
+    tried.append(reversals(:by_issue, outline, side, judges, views, settled))
     if staged_split(outline, side, judges, views, settled) is some(staged) {
       tried.push(without_needless_changes(staged, side, outline, judges, views))
     }
   }
 
   tried
+}
+
+fn reversals(
+  method: Method,
+  outline: Issue,
+  side: Side,
+  judges: [Int],
+  views: Views,
+  settled: Settled,
+) -> List<Views> {
+  require not judges.is_empty()
+  claim every reversed in result { is_allowed(settled, views, reversed) }
+
+  fewest_changes(method, outline, side, judges, views, settled, max_ways)
+    .map(way => with_changes(views, way, side))
 }
 
 // The views that `after` records differently from `before`.

@@ -4,7 +4,7 @@
 // Once those are chosen, all that matters about an issue is whether the side takes it, and which of
 // the holdouts reject it. So the search keeps the shortest plan for each such score, and works up
 // the outline a part at a time.
-import ./meaning { takes }
+import ./meaning { takes, wins }
 import ./outline { Issue }
 import ./reversal { changed_views }
 import ./tally { is_split, majority }
@@ -24,7 +24,7 @@ pub data Move { cell: Cell, side: Side }
 data Division { side: Side, first: Int, second: Int, third: Int }
 
 // How many of some issues the side takes on the bench's votes, and how many each holdout rejects.
-data Score { bench: Int, first: Int, second: Int, third: Int }
+data Score { bench: Size, first: Size, second: Size, third: Size }
 
 // The shortest plan that's been found to reach each score, or better it.
 type Plans = Map<Score, List<Move>>
@@ -37,6 +37,32 @@ spec fn score_of(issue: Issue, division: Division, judges: [Int], views: Views) 
     second: Int(takes(issue, other, [division.second], views)),
     third: Int(takes(issue, other, [division.third], views)),
   }
+}
+
+// A heading's score after its first few parts.
+spec fn score_so_far(
+  heading: Issue,
+  done: Int,
+  division: Division,
+  judges: [Int],
+  views: Views,
+) -> Score {
+  require not heading.is_point() and 0 <= done <= heading.parts.size
+
+  other = division.side.opposite()
+  Score {
+    bench: standing_after(heading, done, division.side, judges, views),
+    first: standing_after(heading, done, other, [division.first], views),
+    second: standing_after(heading, done, other, [division.second], views),
+    third: standing_after(heading, done, other, [division.third], views),
+  }
+}
+
+spec fn standing_after(heading: Issue, done: Int, side: Side, judges: [Int], views: Views) -> Int {
+  require not heading.is_point() and 0 <= done <= heading.parts.size
+
+  taken = heading.parts[..done].count(part => takes(part, side, judges, views))
+  standing(taken, heading.parts_needed(side), heading.parts.size - done)
 }
 
 spec fn reaches(plans: Plans, score: Score, cost: Int) -> Bool {
@@ -53,14 +79,66 @@ pub fn fewest_moves(outline: Issue, judges: [Int], views: Views, settled: Settle
     }
   }
 
-  split = Score { bench: 1, first: 1, second: 1, third: 1 }
-  plans = divisions(outline, judges)
-    .filter_map(division => copy plans_for(outline, division, judges, views, settled).get(split))
+  all = divisions(judges)
+  plans = all.filter_map(division => plan_for_split(outline, division, judges, views, settled))
+  prove every rival: Views {
+    if keeps_settled(settled, views, rival) and is_split(outline, judges, rival) {
+      any plan in plans { plan.size <= changed_views(outline, judges, views, rival) }
+    }
+  } by {
+    prove every side: Side {
+      if wins(:by_judge, outline, side.opposite(), judges, rival)
+          and wins(:by_issue, outline, side, judges, rival) {
+        any division in all { divides(division, outline, judges, rival) }
+      }
+    } by {
+      spec holdouts = judges.filter(judge => takes(outline, side.opposite(), [judge], rival))
+      prove 2 * judges.count(judge => holdouts.has(judge)) > judges.size
+    }
+  }
 
   plans.min_by(plan => plan.size)
 }
 
-fn divisions(outline: Issue, judges: [Int]) -> List<Division> {
+const split_score = Score { bench: 1, first: 1, second: 1, third: 1 }
+
+spec fn divides(division: Division, outline: Issue, judges: [Int], views: Views) -> Bool {
+  score_of(outline, division, judges, views) == split_score
+}
+
+fn plan_for_split(
+  outline: Issue,
+  division: Division,
+  judges: [Int],
+  views: Views,
+  settled: Settled,
+) -> List<Move>? {
+  claim every rival: Views {
+    if keeps_settled(settled, views, rival) and divides(division, outline, judges, rival) {
+      result is some(plan) and plan.size <= changed_views(outline, judges, views, rival)
+    }
+  }
+
+  copy plans_for(outline, division, judges, views, settled).get(split_score)
+}
+
+fn divisions(judges: [Int]) -> List<Division> {
+  require 1 <= judges.size <= max_judges
+
+  // Whichever judges make up a majority, some division has all its holdouts among them.
+  claim every side: Side {
+    every chosen: List<Int> {
+      if 2 * judges.count(judge => chosen.has(judge)) > judges.size {
+        any each in result {
+          each.side == side
+            and chosen.has(each.first)
+            and chosen.has(each.second)
+            and chosen.has(each.third)
+        }
+      }
+    }
+  }
+
   majorities = groups(judges, majority(judges.size))
   Side.all.flat_map(side => majorities.map(group => Division {
     side,
@@ -72,6 +150,16 @@ fn divisions(outline: Issue, judges: [Int]) -> List<Division> {
 
 // Every way to choose so many of the judges.
 fn groups(judges: [Int], size: Int) -> List<List<Int>> {
+  require size >= 0
+  claim every group in result { group.size == size }
+  claim every chosen: List<Int> {
+    if judges.count(judge => chosen.has(judge)) >= size {
+      any group in result {
+        every judge in group { chosen.has(judge) }
+      }
+    }
+  }
+
   if size == 0 { return [[]] }
   last = judges.last() else return []
   earlier = judges[..judges.size - 1]
@@ -97,8 +185,19 @@ fn plans_for(
 
   var plans = Plans()
   if issue.is_point() {
-    for score in point_scores {
-      if plan_for_point(issue.id, score, division, judges, views, settled) is some(plan) {
+    for at, score in point_scores {
+      invariant every rival: Views {
+        if keeps_settled(settled, views, rival)
+            and point_scores[..at].has(score_of(issue, division, judges, rival)) {
+          reaches(
+            plans,
+            score_of(issue, division, judges, rival),
+            changed_views(issue, judges, views, rival),
+          )
+        }
+      }
+
+      if plan_for_point(issue, score, division, judges, views, settled) is some(plan) {
         plans[score] = plan
       }
     }
@@ -110,6 +209,16 @@ fn plans_for(
     (issue.parts_needed(division.side), issue.parts_needed(division.side.opposite()))
   plans[Score { bench: 0, first: 0, second: 0, third: 0 }] = []
   for at, part in issue.parts {
+    invariant every rival: Views {
+      if keeps_settled(settled, views, rival) {
+        reaches(
+          plans,
+          score_so_far(issue, at, division, judges, rival),
+          issue.parts[..at].sum(each => changed_views(each, judges, views, rival)),
+        )
+      }
+    }
+
     options = plans_for(part, division, judges, views, settled)
     plans =
       extended(plans, options, Needs { to_take, to_reject, parts_left: issue.parts.size - at - 1 })
@@ -126,51 +235,117 @@ const point_scores: List<Score> = List.filled_by(16, bits => Score {
 })
 
 fn plan_for_point(
-  point: Int,
+  point: Issue,
   score: Score,
   division: Division,
   judges: [Int],
   views: Views,
   settled: Settled,
 ) -> List<Move>? {
-  (side, other) = (division.side, division.side.opposite())
-  var plan = List<Move>(), movable = List<Move>(), votes = 0
-  for judge in judges {
-    cell = Cell { judge, point }
-    rejects = (judge == division.first and score.first == 1)
-      or (judge == division.second and score.second == 1)
-      or (judge == division.third and score.third == 1)
-    if rejects {
-      if views.get(cell) == other { continue }
-      if settled.has(cell) { return none }
-      plan.push(Move { cell, side: other })
-    } else if views.get(cell) == side {
-      votes += 1
-    } else if not settled.has(cell) {
-      movable.push(Move { cell, side })
+  require point.is_point()
+  claim every rival: Views {
+    if keeps_settled(settled, views, rival) and score_of(point, division, judges, rival) == score {
+      result is some(plan) and plan.size <= changed_views(point, judges, views, rival)
     }
   }
 
+  (side, other) = (division.side, division.side.opposite())
+  cells = judges.map(judge => Cell { judge, point: point.id })
+  rejecting =
+    cells.filter(cell => has_to_reject(cell.judge, score, division) and views.get(cell) != other)
+  if rejecting.any(cell => settled.has(cell)) { return none }
+
+  votes =
+    cells.count(cell => not has_to_reject(cell.judge, score, division) and views.get(cell) == side)
+  movable = cells.filter(
+    cell => not has_to_reject(cell.judge, score, division)
+      and views.get(cell) != side
+      and not settled.has(cell)
+  )
   lacking = if score.bench == 1 { max(majority(judges.size) - votes, 0) } else { 0 }
-  if lacking > movable.size { none } else { plan + movable[..lacking] }
+  prove every rival: Views {
+    if keeps_settled(settled, views, rival) and score_of(point, division, judges, rival) == score {
+      lacking <= movable.size
+        and rejecting.size + lacking <= changed_views(point, judges, views, rival)
+    }
+  } by {
+    prove every cell in cells {
+      if has_to_reject(cell.judge, score, division) { rival.get(cell) == other }
+    }
+
+    spec won_over = movable.count(cell => rival.get(cell) == side)
+    prove cells.count(cell => rival.get(cell) == side)
+      == judges.count(judge => holds(rival, judge, point.id, side))
+    prove cells.count(cell => rival.get(cell) == side) <= votes + won_over
+    prove lacking <= won_over
+    prove rejecting.size + won_over <= cells.count(cell => rival.get(cell) != views.get(cell))
+  }
+
+  if lacking > movable.size { return none }
+  rejecting.map(cell => Move { cell, side: other })
+    + movable[..lacking].map(cell => Move { cell, side })
+}
+
+fn has_to_reject(judge: Int, score: Score, division: Division) -> Bool {
+  (judge == division.first and score.first == 1)
+    or (judge == division.second and score.second == 1)
+    or (judge == division.third and score.third == 1)
 }
 
 // How many of a heading's parts the side has to take and a holdout has to reject, and how many
 // parts are still to come.
-data Needs { to_take: Int, to_reject: Int, parts_left: Int }
+data Needs { to_take: Size, to_reject: Size, parts_left: Size }
+
+// Whether `longer` does at least as well as this plan would, followed by any of the options.
+spec fn covers(longer: Plans, score: Score, cost: Int, options: Plans, needs: Needs) -> Bool {
+  every gain: Score {
+    if options.get(gain) is some(option) {
+      reaches(longer, advanced(score, gain, needs), cost + option.size)
+    }
+  }
+}
 
 // Each plan for a heading's earlier parts, followed by each option for its next.
 fn extended(plans: Plans, options: Plans, needs: Needs) -> Plans {
+  claim every score, plan in plans { covers(result, score, plan.size, options, needs) }
+
   var longer = Plans()
   for score, plan in plans {
-    for gain, option in options {
-      next = advanced(score, gain, needs)
-      if longer.get(next) is some(best) and best.size <= plan.size + option.size { continue }
-      longer[next] = plan + option
+    invariant every done, start in plans {
+      _rest.has(done) or covers(longer, done, start.size, options, needs)
+    }
+
+    spec before = longer
+    follow(edit longer, score, plan, options, needs)
+    prove every done, start in plans {
+      if covers(before, done, start.size, options, needs) {
+        covers(longer, done, start.size, options, needs)
+      }
     }
   }
 
   longer
+}
+
+fn follow(edit longer: Plans, score: Score, plan: [Move], options: Plans, needs: Needs) {
+  claim is_no_worse(longer, old longer) and covers(longer, score, plan.size, options, needs)
+
+  for gain, option in options {
+    invariant is_no_worse(longer, old longer)
+    invariant every done, end in options {
+      _rest.has(done) or reaches(longer, advanced(score, done, needs), plan.size + end.size)
+    }
+
+    next = advanced(score, gain, needs)
+    if longer.get(next) is some(best) and best.size <= plan.size + option.size { continue }
+    longer[next] = plan + option
+  }
+}
+
+spec fn is_no_worse(plans: Plans, earlier: Plans) -> Bool {
+  every score: Score {
+    if earlier.get(score) is some(plan) { reaches(plans, score, plan.size) }
+  }
 }
 
 fn advanced(score: Score, gain: Score, needs: Needs) -> Score {
@@ -184,6 +359,6 @@ fn advanced(score: Score, gain: Score, needs: Needs) -> Score {
 
 // Counts that are bound to end alike are made the same, which keeps the plans few. After the last
 // part, it's just whether the heading itself is won.
-fn standing(count: Int, needed: Int, parts_left: Int) -> Int {
+fn standing(count: Int, needed: Size, parts_left: Size) -> Size {
   if count + parts_left < needed { 0 } else if parts_left == 0 { 1 } else { min(count, needed) }
 }
