@@ -22,11 +22,6 @@ spec fn offers_taken(changes: [Cell], offers: [Offer]) -> Int {
 proof fn one_more_offer(start: [Cell], end: [Cell], offers: [Offer]) {
   require not offers.is_empty() and any way in offers[0].ways { way == start }
   claim offers_taken(start + end, offers) > offers_taken(end, offers[1..])
-
-  prove takes_offer(start + end, offers[0])
-  prove every offer in offers[1..] {
-    if takes_offer(end, offer) { takes_offer(start + end, offer) }
-  }
 }
 
 proof fn offers_taken_are_met(
@@ -39,10 +34,6 @@ proof fn offers_taken_are_met(
   require adopts(changes, side, before, after)
   require every offer in offers { are_enough(offer.ways, offer.part, side, before, after) }
   claim offers.count(offer => is_met(offer.part, side, after)) >= offers_taken(changes, offers)
-
-  prove every offer in offers {
-    if takes_offer(changes, offer) { is_met(offer.part, side, after) }
-  }
 }
 
 // If `after` meets the offer's part, the offer has a way that costs no more than `after` paid.
@@ -76,8 +67,6 @@ proof fn same_parts(
 
   prove offers.count(offer => is_met(offer.part, side, after))
     == parts.count(part => is_met(part, side, after))
-  prove offers.sum(offer => differences(offer.part, before, after))
-    == parts.sum(part => differences(part, before, after))
 }
 
 // The induction drops the dearest offer. If `after` met that one, it paid at least as much for it

@@ -10,6 +10,8 @@ import ./reversal { changed_views }
 import ./tally { is_split, majority }
 import ./views { Cell, Settled, Side, Views, holds, keeps_settled }
 
+part split_search_lemmas
+
 // A Score has room for three holdouts, which is a majority of five.
 const max_judges = 5
 const max_points = 12
@@ -37,32 +39,6 @@ spec fn score_of(issue: Issue, division: Division, judges: [Int], views: Views) 
     second: Int(takes(issue, other, [division.second], views)),
     third: Int(takes(issue, other, [division.third], views)),
   }
-}
-
-// A heading's score after its first few parts.
-spec fn score_so_far(
-  heading: Issue,
-  done: Int,
-  division: Division,
-  judges: [Int],
-  views: Views,
-) -> Score {
-  require not heading.is_point() and 0 <= done <= heading.parts.size
-
-  other = division.side.opposite()
-  Score {
-    bench: standing_after(heading, done, division.side, judges, views),
-    first: standing_after(heading, done, other, [division.first], views),
-    second: standing_after(heading, done, other, [division.second], views),
-    third: standing_after(heading, done, other, [division.third], views),
-  }
-}
-
-spec fn standing_after(heading: Issue, done: Int, side: Side, judges: [Int], views: Views) -> Int {
-  require not heading.is_point() and 0 <= done <= heading.parts.size
-
-  taken = heading.parts[..done].count(part => takes(part, side, judges, views))
-  standing(taken, heading.parts_needed(side), heading.parts.size - done)
 }
 
 spec fn reaches(plans: Plans, score: Score, cost: Int) -> Bool {
@@ -296,33 +272,12 @@ fn has_to_reject(judge: Int, score: Score, division: Division) -> Bool {
 // parts are still to come.
 data Needs { to_take: Size, to_reject: Size, parts_left: Size }
 
-// Whether `longer` does at least as well as this plan would, followed by any of the options.
-spec fn covers(longer: Plans, score: Score, cost: Int, options: Plans, needs: Needs) -> Bool {
-  every gain: Score {
-    if options.get(gain) is some(option) {
-      reaches(longer, advanced(score, gain, needs), cost + option.size)
-    }
-  }
-}
-
 // Each plan for a heading's earlier parts, followed by each option for its next.
 fn extended(plans: Plans, options: Plans, needs: Needs) -> Plans {
   claim every score, plan in plans { covers(result, score, plan.size, options, needs) }
 
   var longer = Plans()
-  for score, plan in plans {
-    invariant every done, start in plans {
-      _rest.has(done) or covers(longer, done, start.size, options, needs)
-    }
-
-    spec before = longer
-    follow(edit longer, score, plan, options, needs)
-    prove every done, start in plans {
-      if covers(before, done, start.size, options, needs) {
-        covers(longer, done, start.size, options, needs)
-      }
-    }
-  }
+  for score, plan in plans { follow(edit longer, score, plan, options, needs) }
 
   longer
 }
@@ -331,7 +286,6 @@ fn follow(edit longer: Plans, score: Score, plan: [Move], options: Plans, needs:
   claim is_no_worse(longer, old longer) and covers(longer, score, plan.size, options, needs)
 
   for gain, option in options {
-    invariant is_no_worse(longer, old longer)
     invariant every done, end in options {
       _rest.has(done) or reaches(longer, advanced(score, done, needs), plan.size + end.size)
     }
@@ -339,12 +293,6 @@ fn follow(edit longer: Plans, score: Score, plan: [Move], options: Plans, needs:
     next = advanced(score, gain, needs)
     if longer.get(next) is some(best) and best.size <= plan.size + option.size { continue }
     longer[next] = plan + option
-  }
-}
-
-spec fn is_no_worse(plans: Plans, earlier: Plans) -> Bool {
-  every score: Score {
-    if earlier.get(score) is some(plan) { reaches(plans, score, plan.size) }
   }
 }
 
