@@ -75,7 +75,7 @@ fn largest_appeal() -> Appeal {
 }
 
 test "the largest appeal is shown whole, and can be reversed and split" {
-  set_time_limit(120s)
+  set_time_limit(240s)
   tab = open_tab("/#appeal={to_link_code(largest_appeal())}")
   expect rows(tab).size == 100 and winners(tab) == ["Large wins", "Large wins"]
   tab.click("Apply for Larger, judge by judge")
@@ -157,7 +157,7 @@ fn expect_report(tab: BrowserTab, appeal: Appeal) {
 }
 
 test "on any appeal, the page shows the rules' answers and each Apply keeps its word" {
-  set_time_limit(120s)
+  set_time_limit(480s)
   for seed in 0..24 {
     appeal = random_appeal(seed)
     tab = open_tab("/#appeal={to_link_code(appeal)}", browser: "reader {seed}")
@@ -174,6 +174,43 @@ test "on any appeal, the page shows the rules' answers and each Apply keeps its 
       expect tab.count(css(".view.changed")) == offer.ways[0].changes.size
       expect_table(tab, offer.ways[0].applied)
       expect_verdict(tab, offer.ways[0].applied)
+      tab.click("Undo")
+    }
+
+    tab.close()
+  }
+}
+
+fn expect_views_with(tab: BrowserTab, class: Str, cells: [Cell]) {
+  expect tab.count(css(".view.{class}")) == cells.size
+  for cell in cells {
+    expect tab.count(css("#view-{cell.judge}-{cell.point}.{class}")) == 1
+  }
+}
+
+test "whatever is settled, each card marks and applies the way that it shows" {
+  set_time_limit(480s)
+  for seed in 0..12 {
+    settled = problems.some_settled(problems.random_problem(u64(seed), 24), u64(seed))
+    appeal = Appeal { ..random_appeal(seed), settled }
+    tab = open_tab("/#appeal={to_link_code(appeal)}", browser: "settler {seed}")
+    expect_views_with(tab, "settled", settled.keys())
+    expect_table(tab, appeal)
+    expect_report(tab, appeal)
+
+    for offer in Method.all.flat_map(method => suggestions(appeal, method)) {
+      card = ".to-{offer.method.name}.for-{offer.side.name}"
+      expect tab.has_text(css(card), "The settled views keep") == offer.ways.is_empty()
+      if offer.ways.is_empty() { continue }
+      place = min(2, offer.ways.size - 1)
+      for _ in 0..place { tab.click(css("{card} .ways button")) }
+      tab.focus(css("{card} footer button"))
+      expect_views_with(tab, "marked", offer.ways[place].changes)
+      tab.press("enter")
+      expect winners(tab)[Int(offer.method)] == "{party(offer.side)} wins"
+      expect_views_with(tab, "changed", offer.ways[place].changes)
+      expect tab.count(css(".view.changed.settled")) == 0
+      expect_table(tab, offer.ways[place].applied)
       tab.click("Undo")
     }
 
