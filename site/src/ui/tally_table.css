@@ -11,11 +11,16 @@
   /* A view that takes the focus is scrolled clear of the pinned column, at its widest. A browser
      leaves one that's partly in sight, so there's a view's width to spare at each end. */
   scroll-padding-inline: 23rem 3.5rem;
+
+  /* It's also kept clear of the judges' names, on up to three lines, and their locks. */
+  scroll-padding-top: 8rem;
 }
 
 /* A long outline scrolls under the judges' names. */
 @media screen {
   .tally { max-height: max(88vh, 36rem); }
+  .judge-name { display: block; }
+  .tally th.judge { padding-block: 0.45rem 0.1rem; }
   .finding { margin-inline-end: var(--lock-width); }
 }
 
@@ -44,9 +49,8 @@
 .result small { color: inherit; font-variant-numeric: tabular-nums; }
 .tally :global(tr:has(.whole)) .result { background: var(--tone); color: var(--sheet); }
 
-.under-table { display: flex; gap: 1rem; justify-content: space-between; align-items: start; margin: 0.6rem 0.2rem 0; }
-.under-table button { flex: none; }
-.hint { margin: 0; color: var(--muted-foreground); font-size: 0.8rem; }
+.under-table { display: flex; flex-wrap: wrap; gap: 0.3rem 1rem; justify-content: space-between; align-items: start; margin: 0.6rem 0.2rem 0; }
+.hint { flex: 1 1 20rem; margin: 0; color: var(--muted-foreground); font-size: 0.8rem; }
 
 @media (max-width: 40rem), print {
   .tally { scroll-padding-inline: 14.5rem 2.5rem; }

@@ -47,7 +47,7 @@ pub view TallyTable() {
       <span class="how-to narrow-only">"Scroll the table sideways for its two counts. "</span>
       <span class="how-to">
         "Click a view to change it, or type Y, N or U (undecided) down a column. "
-        "To settle one that can’t move, click its lock or press S. "
+        "A lock settles a view, a judge or a point so that it can’t move, and S settles a view. "
       </span>
       "Votes read yes–no, and it takes {tally.majority(desk.judges.size)} of {desk.judges.size} to win one."
       if not desk.appeal.settled.is_empty() { " A view with a closed lock is settled." }
@@ -64,11 +64,10 @@ pub view TallyTable() {
 
 view JudgeHeader(judge: Int, name: Str) {
   <th scope="col" class="judge" aria-label={name}>
-    <span>{name}</span>
+    <span class="judge-name">{name}</span>
     <Lock
       cells={settling.views_of_judge(desk.appeal, judge)}
       label="every view of {name}"
-      data-tip="Settle or unsettle this judge"
     />
   </th>
 }
@@ -118,7 +117,6 @@ view IssueLabel(row: Row, issue: Issue) {
         cells={settling.views_of_point(desk.appeal, row.id)}
         label="every view on {wording.cited(row.number, row.title)}"
         class="point-lock"
-        data-tip="Settle or unsettle this point"
       />
     }
   </div>

@@ -146,3 +146,16 @@ test "at any width and depth, the view that the keys reach is in sight" {
     tab.close()
   }
 }
+
+test "in a long outline, the up arrow doesn't put the focus under the judges' names and locks" {
+  set_time_limit(120s)
+  var appeal = examples.contract()
+  for _ in 0..24 { _ = add_point(edit appeal, Place { parent: 1 }) }
+  tab = open_tab("/#appeal={to_link_code(appeal)}")
+  tab.resize(1280, 600)
+  tab.focus(view_of(1, 27))
+  for _ in 0..25 {
+    tab.press("up")
+    expect focus_shows(tab)
+  }
+}

@@ -36,5 +36,5 @@
 /* Paper has no room for a lock beside each view, so a settled one wears it on its corner. */
 @media print {
   .view-and-lock { position: relative; }
-  .view.settled + .view-lock { position: absolute; inset: -4px -1px auto auto; display: grid; width: 0.85rem; height: 0.85rem; background: var(--sheet); }
+  .view.settled + .view-lock { position: absolute; inset: -6px -1px auto auto; display: grid; width: 0.85rem; height: 0.85rem; background: var(--sheet); }
 }
