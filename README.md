@@ -21,8 +21,8 @@ It opens on three examples. For your own, choose **Appeals**, then **New appeal*
 2. Under **Edit the outline**, word each issue so that "yes" helps the appellant. A heading needs all,
    any or some number of its parts.
 3. Under **Views and counts**, click a view to change it, or type Y, N and U down a column. Point at a
-   suggestion to see its views, and press **Apply** to make them so. **Split the counts** looks for
-   views on which the counts disagree.
+   suggestion to see its views, and press **Apply** to make them so, or **Another way** to see others.
+   **Split the counts** looks for views on which the counts disagree.
 
 Ctrl+Z undoes a change, and in a text field only the typing there. Appeals are kept in the browser,
 and **Share** makes a link, a file or a printout.
@@ -89,13 +89,23 @@ short of running out of stack. Nothing else is proved about panics, and nothing 
   and they agree on every single point. Neither ever gives an issue to both sides.
 - A heading needs the parts that its rule says, and all of them if its number is too high.
 
+**Settling**
+
+- **Setting a view, clearing the views, a suggestion and a split never change a settled view.** Setting
+  an unsettled view does set it, and clearing leaves only the settled.
+- **Settling and unsettling change nothing but the marks,** so the views that the counts and the opinions
+  are drawn from stay as they were. A step settles just the views that it's given, or unsettles them if
+  they all were. That a judge's or a point's lock gives it the right ones is only tested.
+
 **The suggestions**
 
-- **Applying a suggestion always reverses its count.** Each count has one suggestion for each side that
-  isn't winning it, labeled with that count. The appeal that it leads to is won by that side, and
-  differs only in the views listed.
-- **No fewer changes would do,** whichever way they went. This counts views by judge and point, so it
-  rests on the check of their ids, below.
+- **Applying any way of a suggestion reverses its count.** Each count has one suggestion for each side
+  that isn't winning it, labeled with that count. The appeal that each way leads to is won by that side,
+  and differs only in the views listed.
+- **No fewer unsettled views would do,** whichever way they went. This counts views by judge and point,
+  so it rests on the check of their ids, below.
+- **A suggestion has no way only if no change to the unsettled views would give its side the count,**
+  and never when nothing is settled.
 
 **The reasoning**
 
@@ -111,14 +121,17 @@ short of running out of stack. Nothing else is proved about panics, and nothing 
 **Splitting**
 
 - When the page says that no views can split the counts, none can.
-- **Split the counts** tries each count's suggestions and up to two splits of its own making. Of those
-  that split, it takes one with the fewest changes. That isn't always the nearest split there is.
+- **When it says that the settled views leave no split, they leave none.**
+- With up to 5 judges and 12 points, **Split the counts** finds a split if the settled views leave one,
+  and none has fewer changes.
+- Above that, it tries each count's suggestions and up to two splits of its own making. Of those that
+  split, it takes one with the fewest changes. That isn't always the nearest split there is.
 
 **Editing and keeping**
 
 - **No edit of the outline or the bench changes a remaining judge's view of a remaining point, or gives
-  a view to a new judge or point.** An edit of one leaves the other alone. Each edit in drafting.stet
-  has this as its claim, so a new one needs it too.
+  a view to a new judge or point.** The same goes for which views are settled. An edit of one leaves the
+  other alone. Each edit in drafting.stet has this as its claim, so a new one needs it too.
 - Adding, removing, renaming and reseating judges do just that, and are refused only if the bench would
   be empty, have more than nine judges or repeat an id. An add or a move that's refused does nothing.
 - Adding, changing or deleting an appeal leaves the docket's other appeals as they were.
@@ -129,13 +142,16 @@ short of running out of stack. Nothing else is proved about panics, and nothing 
 
 These are checked as the page runs:
 
-- That **Split the counts** gives a real split, on every call.
+- That **Split the counts** gives a real split, on every call. On a small appeal, so is that it changes
+  no more views than the search counted.
 - That ids are distinct and the limits are kept, whenever an outline or a bench is edited or read. It's
   proved that the check lets no repeated id through. The outline's limits are only tested.
 
 These are only tested:
 
-- That a split is found whenever one is offered, and changes only views that are in the table.
+- That the ways are all of the smallest sets, each once, up to 20. They're compared with trying every set.
+- That with nothing settled, a split is found whenever one is offered, and that a split changes only views
+  that are in the table. So is that a small appeal with no split left always says so.
 - The order of the opinions, which narrower ones are left out, and which is a plurality and which a
   concurrence. So is that no ground with a majority is left out of what's pieced together.
 - That an edit of the outline makes the outline that was asked for, and isn't refused without cause.
@@ -145,7 +161,8 @@ These are only tested:
 - That no two parties or judges read alike, that a printed table fits its sheet, and that the view in
   focus is in sight.
 - All that the page draws, and that its buttons call the rules with the right appeal. The table, the
-  verdict, the report and each Apply are read back on 24 random appeals, as well as on the examples.
+  verdict, the report and each Apply are read back on 24 random appeals, and the way shown on 12 with
+  settled views, as well as on the examples.
 
 To check it all, run `stet prove --thorough` and `stet test --thorough --scripts`.
 
