@@ -65,10 +65,7 @@ pub view TallyTable() {
 view JudgeHeader(judge: Int, name: Str) {
   <th scope="col" class="judge" aria-label={name}>
     <span class="judge-name">{name}</span>
-    <Lock
-      cells={settling.views_of_judge(desk.appeal, judge)}
-      label="every view of {name}"
-    />
+    <Lock cells={settling.views_of_judge(desk.appeal, judge)} label="every view of {name}"/>
   </th>
 }
 
