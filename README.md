@@ -10,6 +10,12 @@ reasoning has a majority, and the fewest changed views that would reverse each c
 
 It's written in Stet, whose pages are experimental. It has been tried only in Chromium.
 
+## A question for the owner
+
+**Should a join move a settled view?** The ticket has the judge take the colleague's view of each point,
+and doesn't mention settling. A settled view can't move, so a join leaves it alone and says so. A judge
+can therefore join a colleague and still differ from them. The other choice is to refuse such a join.
+
 ## Using it
 
     stet run --watch    # serves it at http://127.0.0.1:8080, and needs Node 22.15 or later
@@ -26,6 +32,20 @@ It opens on three examples. For your own, choose **Appeals**, then **New appeal*
 
 Ctrl+Z undoes a change, and in a text field only the typing there. Appeals are kept in the browser,
 and **Share** makes a link, a file or a printout.
+
+## Joining a colleague
+
+**Join**, under a judge's name in the table, lists the other judges in seat order. Pick one by pointer, or
+by Enter and the arrow keys. It isn't offered on a bench of one, and isn't printed.
+
+- The judge takes the colleague's view of each point in the table, and becomes undecided where the
+  colleague is. Views that are set aside under a heading stay as they are.
+- It happens once, and is one step for Undo. A later change to either judge leaves the other alone.
+- The page says "Dunne joined Abara, which changed 2 views.", and highlights those views. If there was
+  nothing to change, it says "Kerr already agrees with Ito.", and there's nothing to undo.
+- **The judge's settled views stay as they are,** and the page says how many of them still differ. If the
+  two differ only on those, it says that the judge can't join, and there's nothing to undo. A colleague's
+  settled view is taken like any other, without its mark.
 
 ## Settled views
 
