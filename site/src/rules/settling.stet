@@ -20,7 +20,7 @@ spec fn changes_only_marks(before: Appeal, after: Appeal) -> Bool {
   identical(after, Appeal { ..before, settled: after.settled })
 }
 
-spec fn changes_only_unsettled_views(before: Appeal, after: Appeal) -> Bool {
+pub spec fn changes_only_unsettled_views(before: Appeal, after: Appeal) -> Bool {
   identical(after, Appeal { ..before, views: after.views })
     and keeps_settled(before.settled, before.views, after.views)
 }
