@@ -5,6 +5,7 @@ import widgets/toasts
 import ./examples
 import ./rules/appeal { Appeal }
 import ./rules/docket { Docket, to_json }
+import ./rules/joining { Joining }
 import ./rules/settling
 import ./rules/split { changed_cells }
 import ./rules/typing { Field, wipes_text }
@@ -105,6 +106,14 @@ pub fn adopt(views: Views) -> ignorable Bool {
   is_made = change(it => it.views = copy views)
   if is_made { @just_changed = changed }
   is_made
+}
+
+// It's none if the join came too late, after a change in another tab.
+pub fn join(judge: Int, colleague: Int) -> Joining? {
+  var outcome: Joining? = none
+  if not change(it => outcome = joining.join(edit it, judge, colleague)) { return none }
+  @just_changed = (try outcome).changed.keys()
+  outcome
 }
 
 pub fn undo() {

@@ -1,5 +1,5 @@
 // Ways to read and work the page, for the page tests.
-import test_tabs { BrowserTab, css, open_tab }
+import test_tabs { BrowserTab, css, open_tab, role }
 
 pub fn view_of(judge: Int, point: Int) -> Text { css("#view-{judge}-{point}") }
 
@@ -25,6 +25,16 @@ pub fn from_docket(tab: BrowserTab, words: Str) {
 pub fn lock_of(judge: Int, point: Int) -> Text { css("#view-{judge}-{point} + .lock") }
 
 pub fn settle_judge(tab: BrowserTab, name: Str) { tab.click("Settle every view of {name}") }
+
+pub fn join_button(judge: Str) -> Text { "Have {judge} join a colleague" }
+
+pub fn have_join(tab: BrowserTab, judge: Str, colleague: Str) {
+  tab.click(join_button(judge))
+  tab.click(role(:menuitem, colleague))
+}
+
+// What the newest toast says, without the button that dismisses it.
+pub fn said(tab: BrowserTab) -> Text { (tab.texts(css(".toast")).last() else "").replace(" ×", "") }
 
 pub fn open_example(name: Str) -> BrowserTab {
   tab = open_tab("/")

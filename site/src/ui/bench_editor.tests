@@ -21,7 +21,7 @@ test "a new appeal is named, argued and split from nothing" {
   expect case_name(tab) == "Ng v. Ruiz" and tab.texts(css("hgroup p")) == ["A fence moved."]
 
   tab.click("Views and counts")
-  expect tab.texts(css(".tally th"))[1..4] == ["Judge 1", "Sato", "Judge 3"]
+  expect tab.texts(css(".judge-name")) == ["Judge 1", "Sato", "Judge 3"]
   enter_views(tab, view_of(1, 2), "yyynny")
   expect winners(tab) == ["Ruiz wins", "Ng wins"]
 }
@@ -69,7 +69,7 @@ test "a judge who changes seats keeps their views" {
   tab.press_in("Move Haddad", "space")
   for key in ["up", "up", "space"] { tab.press(key) }
   tab.click("Views and counts")
-  expect tab.texts(css(".tally th"))[1..4] == ["Haddad", "Ferro", "Gill"]
+  expect tab.texts(css(".judge-name")) == ["Haddad", "Ferro", "Gill"]
   expect rows(tab)[0] == "1 Their emails formed a contract No Yes Yes Yes 2–1 Yes 2–1"
 }
 

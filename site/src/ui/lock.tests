@@ -98,7 +98,7 @@ test "a mark follows its view through edits, a reload, a link, a file and a copy
   tab.click(css("[role=treeitem]", showing: "buried in fine print"))
   for _ in 0..2 { tab.click("Move down") }
   expect_only_dunne_settled(tab)
-  expect tab.texts(css(".tally th"))[1] == "Dunne"
+  expect tab.texts(css(".judge-name"))[0] == "Dunne"
 
   tab.click("Edit the outline")
   tab.click("Add a part")

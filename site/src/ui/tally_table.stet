@@ -10,6 +10,7 @@ import ../rules/settling
 import ../rules/tally { Method }
 import ../rules/views { Cell, Side }
 import ../wording
+import ./join_menu { JoinMenu }
 import ./lock { Lock }
 import ./view_button { ViewButton }
 
@@ -66,6 +67,7 @@ view JudgeHeader(judge: Int, name: Str) {
   <th scope="col" class="judge" aria-label={name}>
     <span class="judge-name">{name}</span>
     <Lock cells={settling.views_of_judge(desk.appeal, judge)} label="every view of {name}"/>
+    if desk.judges.size > 1 { <JoinMenu judge={judge} name={name}/> }
   </th>
 }
 

@@ -10,7 +10,7 @@ with test_tabs
 
 test "the table rolls the views down each column and across each row" {
   tab = open_tab("/")
-  expect tab.texts(css(".tally th"))
+  expect tab.texts(css(".tally :is(th:not(.judge), .judge-name)"))
     == ["Issue", "Abara", "Brandt", "Castillo", "Dunne", "Eze", "Judge by judge", "Issue by issue"]
   expect rows(tab) == [
     "1 The ferry line owed her a duty of care Yes Yes Yes Yes No Yes 4–1 Yes 4–1",

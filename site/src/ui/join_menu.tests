@@ -1,0 +1,121 @@
+import test_tabs { BrowserTab, css, open_tab, role }
+import ../helpers { have_join, join_button, open_example, rows, said, view_of, winners }
+
+with test_tabs
+
+fn colleagues(tab: BrowserTab, judge: Str) -> List<Text> {
+  tab.click(join_button(judge))
+  names = tab.texts(role(:menuitem))
+  tab.press("escape")
+  names
+}
+
+// One judge's views, from the top of the table.
+fn column(tab: BrowserTab, judge: Int) -> Text { tab.texts(css("[id^=view-{judge}-]")).join(" ") }
+
+fn expect_highlighted(tab: BrowserTab, judge: Int, points: [Int]) {
+  expect tab.count(css(".view.changed")) == points.size
+  for point in points { expect tab.count(css("#view-{judge}-{point}.changed")) == 1 }
+}
+
+test "Dunne joins Abara, which is one step for Undo and Redo" {
+  tab = open_tab("/")
+  before = rows(tab)
+  expect colleagues(tab, "Dunne") == ["Abara", "Brandt", "Castillo", "Eze"]
+  have_join(tab, "Dunne", "Abara")
+  expect said(tab) == "Dunne joined Abara, which changed 2 views."
+  expect column(tab, 4) == "Yes Yes No Yes Yes No"
+  expect_highlighted(tab, 4, [4, 7])
+  expect winners(tab) == ["Okafor wins", "Okafor wins"]
+  expect rows(tab)[8].ends_with("Yes 3–2 Yes 3 of 3")
+  expect tab.is_visible("No line of reasoning commands a majority")
+
+  joined = rows(tab)
+  tab.click("Undo")
+  expect rows(tab) == before and tab.is_visible("The counts split") and tab.is_disabled("Undo")
+  tab.click("Redo")
+  expect rows(tab) == joined
+}
+
+test "Brandt joins Eze, and the view that becomes undecided is counted and highlighted" {
+  tab = open_tab("/")
+  have_join(tab, "Brandt", "Eze")
+  expect said(tab) == "Brandt joined Eze, which changed 3 views."
+  expect column(tab, 2) == "No Yes ? Yes No No"
+  expect_highlighted(tab, 2, [2, 5, 9])
+  expect rows(tab)[3].ends_with("No 0–3 No 0–3") and rows(tab)[8].ends_with("No 1–4 Yes 3 of 3")
+  expect winners(tab) == ["Harbor Ferries wins", "Okafor wins"]
+  expect tab.texts(css(".to-by_judge :is(h3, .ways span)"))
+    == ["3 views would give Okafor the count by judge", "Way 1 of 16"]
+}
+
+test "Gill joins Ferro by keyboard alone, and isn't tied to Ferro afterward" {
+  tab = open_example("Marsh")
+  tab.focus("Views and counts")
+  for _ in 0..8 {
+    if not tab.is_focused(join_button("Gill")) { tab.press("tab") }
+  }
+
+  for key in ["enter", "down", "up", "enter"] { tab.press(key) }
+  expect said(tab) == "Gill joined Ferro, which changed 1 view."
+  expect tab.is_focused(join_button("Gill"))
+  expect winners(tab) == ["Marsh wins", "Marsh wins"]
+  expect tab.texts(css(".opinion-majority p")) == ["Ferro and Gill, for Marsh"]
+
+  for key in ["tab", "tab", "tab", "tab", "n"] { tab.press(key) }
+  expect column(tab, 1) == "No Yes" and column(tab, 2) == "Yes Yes"
+  tab.reload()
+  expect column(tab, 1) == "No Yes" and column(tab, 2) == "Yes Yes"
+}
+
+test "Kerr already agrees with Ito, which leaves Undo and Redo as they were" {
+  tab = open_example("Vance")
+  before = rows(tab)
+  have_join(tab, "Kerr", "Ito")
+  expect said(tab) == "Kerr already agrees with Ito."
+  expect rows(tab) == before and tab.is_disabled("Undo")
+  expect_highlighted(tab, 3, [])
+
+  tab.click(view_of(9, 2))
+  tab.click("Undo")
+  have_join(tab, "Kerr", "Ito")
+  expect tab.is_disabled("Undo") and tab.is_enabled("Redo")
+}
+
+test "Ito joins Quinn, and is undecided wherever Quinn is" {
+  tab = open_example("Vance")
+  have_join(tab, "Ito", "Quinn")
+  expect said(tab) == "Ito joined Quinn, which changed 4 views."
+  expect column(tab, 1) == "No ? ? ?"
+  expect winners(tab) == ["Vance wins", "No winner"]
+  expect rows(tab)[4].ends_with("Open 4–3 Open 4–3")
+  expect rows(tab)[6].ends_with("Yes 5–4 Open 1 of 2")
+}
+
+test "a join leaves the views that are set aside under a heading" {
+  tab = open_example("Marsh")
+  tab.click("Edit the outline")
+  tab.click(css("[role=treeitem]", showing: "Delivering in June"))
+  tab.click("Add a part")
+  tab.click("Views and counts")
+  have_join(tab, "Haddad", "Gill")
+  expect said(tab) == "Haddad joined Gill, which changed 1 view."
+  expect column(tab, 3) == "Yes ?"
+  for button in ["Edit the outline", "Delete", "Views and counts"] { tab.click(button) }
+  expect column(tab, 3) == "Yes Yes" and column(tab, 2) == "Yes No"
+}
+
+test "a lone judge has nobody to join, and a new judge can join them" {
+  tab = open_example("Marsh")
+  for button in ["Parties and judges", "Remove Haddad", "Remove Gill", "Views and counts"] {
+    tab.click(button)
+  }
+
+  expect tab.texts(css("th.judge")) == ["Ferro"]
+  for button in ["Parties and judges", "Add a judge", "Views and counts"] { tab.click(button) }
+  expect colleagues(tab, "Ferro") == ["Judge 2"]
+  have_join(tab, "Judge 2", "Ferro")
+  expect said(tab) == "Judge 2 joined Ferro, which changed 2 views."
+  expect winners(tab) == ["Marsh wins", "Marsh wins"]
+  expect rows(tab)[2].ends_with("Yes 2–0 Yes 2 of 2")
+}
