@@ -1,6 +1,6 @@
 import random
 import test_tabs { BrowserTab, css, open_tab }
-import ./helpers { from_docket, rows, winners }
+import ./helpers { from_docket, have_join, rows, said, winners }
 import ./rules/appeal { Appeal, Judge }
 import ./rules/exchange { to_link_code }
 import ./rules/helpers as problems
@@ -8,7 +8,7 @@ import ./rules/outline { Issue }
 import ./rules/report { report_on }
 import ./rules/suggestion { suggestions }
 import ./rules/tally { Method }
-import ./rules/views { Cell, Side, Views }
+import ./rules/views { Cell, Side, Views, record }
 
 with test_tabs
 
@@ -74,7 +74,7 @@ fn largest_appeal() -> Appeal {
   }
 }
 
-test "the largest appeal is shown whole, and can be reversed and split" {
+test "the largest appeal is shown whole, and can be reversed, split and joined in" {
   set_time_limit(240s)
   tab = open_tab("/#appeal={to_link_code(largest_appeal())}")
   expect rows(tab).size == 100 and winners(tab) == ["Large wins", "Large wins"]
@@ -83,6 +83,9 @@ test "the largest appeal is shown whole, and can be reversed and split" {
   tab.click("Undo")
   tab.click("Split the counts")
   expect tab.is_visible("The counts split")
+  have_join(tab, "Judge 9", "Judge 1")
+  expect tab.texts(css("[id^=view-8-]")) == tab.texts(css("[id^=view-0-]"))
+  expect said(tab) == "Judge 9 joined Judge 1, which changed {tab.count(css(".changed"))} views."
 }
 
 // The proofs stop at the rules, so these read back what the page makes of them. The judges sit in
@@ -214,6 +217,37 @@ test "whatever is settled, each card marks and applies the way that it shows" {
       tab.click("Undo")
     }
 
+    tab.close()
+  }
+}
+
+test "whatever is settled, a join changes the views that it says, and one Undo takes it back" {
+  set_time_limit(480s)
+  for seed in 0..12 {
+    settled = problems.some_settled(problems.random_problem(u64(seed), 24), u64(seed))
+    before = Appeal { ..random_appeal(seed), settled }
+    judges = before.judges()
+    if judges.size == 1 { continue }
+    (judge, colleague) = (judges[seed % judges.size], judges[(seed + 1) % judges.size])
+    var after = copy before, changed = List<Cell>()
+    for point in before.outline.points() {
+      (own, wanted) = (Cell { judge, point }, before.views.get(Cell { judge: colleague, point }))
+      if settled.has(own) or before.views.get(own) == wanted { continue }
+      record(edit after.views, own, wanted)
+      changed.push(own)
+    }
+
+    tab = open_tab("/#appeal={to_link_code(before)}", browser: "joiner {seed}")
+    have_join(tab, "J{judge}", "J{colleague}")
+    expect said(tab).contains("which changed {changed.size} view") == (changed.size > 0)
+    expect_views_with(tab, "changed", changed)
+    expect_views_with(tab, "settled", settled.keys())
+    expect_table(tab, after)
+    expect_verdict(tab, after)
+    expect_report(tab, after)
+    if changed.size > 0 { tab.click("Undo") }
+    expect_table(tab, before)
+    expect tab.is_disabled("Undo")
     tab.close()
   }
 }

@@ -1,5 +1,14 @@
 import test_tabs { BrowserTab, css, open_tab, role }
-import ../helpers { have_join, join_button, open_example, rows, said, view_of, winners }
+import ../examples
+import ../helpers {
+  from_docket, have_join, join_button, lock_of, open_example, rows, said, settle_judge, view_of,
+  winners,
+}
+import ../rules/appeal { Appeal, Judge }
+import ../rules/docket { Docket, to_json }
+import ../rules/drafting { Place, add_point }
+import ../rules/exchange { to_link_code }
+import ../rules/views { Cell }
 
 with test_tabs
 
@@ -118,4 +127,101 @@ test "a lone judge has nobody to join, and a new judge can join them" {
   expect said(tab) == "Judge 2 joined Ferro, which changed 2 views."
   expect winners(tab) == ["Marsh wins", "Marsh wins"]
   expect rows(tab)[2].ends_with("Yes 2–0 Yes 2 of 2")
+}
+
+test "a join leaves the judge's settled views, and says that the two still differ" {
+  tab = open_tab("/")
+  for point in [4, 5] { tab.click(lock_of(2, point)) }
+  settle_judge(tab, "Eze")
+  have_join(tab, "Brandt", "Eze")
+  expect said(tab)
+    == "Brandt joined Eze, which changed 2 views. Brandt still differs on 1 settled view."
+  expect column(tab, 2) == "No Yes Yes Yes No No"
+  expect_highlighted(tab, 2, [2, 9])
+  expect tab.count(css("[id^=view-2-].settled")) == 2
+}
+
+test "a judge who differs only on settled views isn't said to agree, and there's no step to undo" {
+  tab = open_example("Marsh")
+  settle_judge(tab, "Gill")
+  have_join(tab, "Gill", "Ferro")
+  expect said(tab) == "Gill can’t join Ferro, since they differ only where Gill’s view is settled."
+  expect column(tab, 2) == "Yes No"
+  tab.click("Undo")
+  expect tab.count(css(".view.settled")) == 0 and tab.is_disabled("Undo")
+}
+
+test "colleagues are listed by seat, and told apart as in the table" {
+  bench: List<Judge> = [
+    Judge { id: 3, name: "Ng" },
+    Judge { id: 2, name: "" },
+    Judge { id: 1, name: "Ng" },
+  ]
+  tab = open_tab("/#appeal={to_link_code(Appeal { ..examples.contract(), bench })}")
+  expect colleagues(tab, "Judge 2 (seat 2)") == ["Ng (seat 1)", "Ng (seat 3)"]
+  have_join(tab, "Judge 2 (seat 2)", "Ng (seat 1)")
+  expect said(tab) == "Judge 2 (seat 2) joined Ng (seat 1), which changed 2 views."
+  expect column(tab, 2) == "No Yes"
+}
+
+test "a join that comes after another tab's unseen change isn't made, or announced" {
+  for (judge, colleague) in [("Kerr", "Ito"), ("Ito", "Quinn")] {
+    tab = open_tab("/", browser: judge)
+    from_docket(tab, "Vance")
+    var theirs = Docket.of([examples.ferry(), examples.contract(), examples.busker()])
+    theirs.entries[2].appeal.views[Cell { judge: 1, point: 4 }] = :yes
+    tab.store(:local, "docket", to_json(theirs), is_heard: false)
+    have_join(tab, judge, colleague)
+    expect said(tab).contains("changed in another tab") and not tab.has_text(css(".toasts"), judge)
+    expect column(tab, 1) == "Yes Yes Yes Yes" and column(tab, 3) == "Yes No Yes Yes"
+    expect_highlighted(tab, 1, [])
+  }
+}
+
+test "an open menu follows what another tab does to the bench and the views" {
+  (tab, other) = (open_tab("/"), open_tab("/"))
+  tab.click(join_button("Dunne"))
+  have_join(other, "Abara", "Eze")
+  for button in ["Parties and judges", "Remove Brandt"] { other.click(button) }
+  expect tab.texts(role(:menuitem)) == ["Abara", "Castillo", "Eze"]
+  tab.click(role(:menuitem, "Abara"))
+  expect said(tab) == "Dunne joined Abara, which changed 5 views."
+  expect column(tab, 4) == "No Yes ? Yes No No"
+}
+
+test "a double click on a colleague doesn't reach the views and locks under the menu" {
+  for name in ["Brandt", "Castillo", "Dunne", "Eze"] {
+    tab = open_tab("/", browser: name)
+    tab.resize(1280, 900)
+    before = rows(tab)
+    tab.click(join_button("Abara"))
+    tab.double_click(role(:menuitem, name))
+    tab.click("Undo")
+    expect rows(tab) == before and tab.is_disabled("Undo")
+    tab.close()
+  }
+}
+
+test "a join from far down a long outline leaves the table where it was" {
+  var appeal = examples.contract()
+  for _ in 0..24 { _ = add_point(edit appeal, Place { parent: 1 }) }
+  tab = open_tab("/#appeal={to_link_code(appeal)}")
+  tab.resize(1280, 1000)
+  tab.focus(join_button("Ferro"))
+  tab.scroll_by(css(".tally"), 0, 300)
+  before = tab.bounding_box(view_of(1, 20)).y
+  for key in ["tab", "tab", "enter", "enter"] { tab.press(key) }
+  expect said(tab) == "Gill joined Ferro, which changed 1 view."
+  expect tab.bounding_box(view_of(1, 20)).y == before
+}
+
+test "nine judges who can join fit a window 1280 wide, and neither button nor menu is printed" {
+  tab = open_example("Vance")
+  tab.resize(1280, 800)
+  expect not tab.overflows_horizontally(css("html, .tally"))
+  tab.click(join_button("Quinn"))
+  expect tab.is_visible(css("th:nth-child(10) .join")) and tab.is_visible(css(".colleagues"))
+  tab.set_printing(true)
+  expect not tab.is_visible(css("th:nth-child(10) .join"))
+    and not tab.is_visible(css(".colleagues"))
 }

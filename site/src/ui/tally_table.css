@@ -16,6 +16,9 @@
   scroll-padding-top: 8rem;
 }
 
+/* The header is pinned, so there's no need to scroll when its own buttons take the focus. */
+.tally:has(th:focus-within) { scroll-padding-top: 0; }
+
 /* A long outline scrolls under the judges' names. */
 @media screen {
   .tally { max-height: max(88vh, 36rem); }
@@ -77,6 +80,6 @@
   .result small { display: block; }
 
   /* With seven judges or more, a column is too narrow for most names, so they run up it. */
-  .tally :global(tr:has(th:nth-child(10)) th:not(:first-child, :nth-last-child(-n + 2)) > span) { display: inline-block; writing-mode: sideways-lr; white-space: nowrap; }
+  .tally :global(tr:has(th:nth-child(10))) .judge-name { display: inline-block; writing-mode: sideways-lr; white-space: nowrap; }
   .how-to, .under-table button { display: none; }
 }
