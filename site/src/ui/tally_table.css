@@ -74,10 +74,12 @@
   .tally :global(th) { overflow-wrap: anywhere; }
   .tally :global(th:first-child) { width: 28%; }
   .tally :global(th:nth-last-child(-n + 2)) { width: 9%; }
+  .tally :global(:is(th, td):nth-last-child(2)) { padding-inline-start: 0.3rem; }
+  .tally :global(:is(th, td):last-child) { padding-inline-end: 0.3rem; }
   .issue { flex-wrap: wrap; row-gap: 0; min-width: 0; }
   .issue > div { flex: 1 1 6rem; }
-  .result { padding-inline: 0.2rem; white-space: normal; }
-  .result small { display: block; }
+  .result { display: block; padding-inline: 0.3rem; white-space: normal; }
+  .result b { display: block; }
 
   /* With seven judges or more, a column is too narrow for most names, so they run up it. */
   .tally :global(tr:has(th:nth-child(10))) .judge-name { display: inline-block; writing-mode: sideways-lr; white-space: nowrap; }

@@ -86,6 +86,16 @@ test "both counts are printed for nine judges with ordinary names" {
   expect right_edge(tab, ".tally th:last-child") <= right_edge(tab, ".tally")
 }
 
+test "on paper, the last row's figures are on one line, clear of the edges of their boxes" {
+  tab = on_paper(examples.ferry())
+  for place in [1, 2] {
+    result = ".tally tr:has(.whole) td:nth-last-child({place}) .result"
+    (box, figures) = (tab.bounding_box(css(result)), tab.bounding_box(css("{result} small")))
+    expect figures.x - box.x >= 8.0 and figures.x + figures.width <= box.x + box.width - 8.0
+    expect figures.height < 20.0
+  }
+}
+
 // Benches of each size, with short names and long, over a shallow outline and the deepest.
 fn shapes() -> List<Appeal> {
   var deep = examples.contract(), deepest = 3
