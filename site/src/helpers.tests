@@ -34,7 +34,9 @@ pub fn have_join(tab: BrowserTab, judge: Str, colleague: Str) {
 }
 
 // What the newest toast says, without the button that dismisses it.
-pub fn said(tab: BrowserTab) -> Text { (tab.texts(css(".toast")).first() else "").replace(" ×", "") }
+pub fn said(tab: BrowserTab) -> Text {
+  (tab.texts(css(".toast")).first() else "").replace(" ×", "")
+}
 
 pub fn open_example(name: Str) -> BrowserTab {
   tab = open_tab("/")

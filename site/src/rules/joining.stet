@@ -45,7 +45,12 @@ pub fn join(edit appeal: Appeal, judge: Int, colleague: Int) -> Joining {
     .filter(cell => appeal.views.get(cell) != appeal.views.get(Cell { ..cell, judge: colleague }))
   changed = differing.filter(cell => not appeal.settled.has(cell))
   kept = differing.filter(cell => appeal.settled.has(cell))
-  for cell in changed {
+  for at, cell in changed {
+    invariant every each: Cell {
+      spec source = if changed[..at].has(each) { Cell { ..each, judge: colleague } } else { each }
+      appeal.views.get(each) == (old appeal.views).get(source)
+    }
+
     side = appeal.views.get(Cell { ..cell, judge: colleague })
     record(edit appeal.views, cell, side)
   }

@@ -1,9 +1,14 @@
 // Settling views, and the changes by hand that have to leave them alone.
 import ./appeal { Appeal }
+import ./outline { has_point }
 import ./views { Cell, Side, keeps_settled, record }
 
 // A judge's views in the table. Those that are set aside under a heading aren't among them.
 pub fn views_of_judge(appeal: Appeal, judge: Int) -> List<Cell> {
+  claim every cell: Cell {
+    result.has(cell) == (cell.judge == judge and has_point(appeal.outline, cell.point))
+  }
+
   appeal.outline.points().map(point => Cell { judge, point })
 }
 
