@@ -28,7 +28,8 @@ It opens on three examples. For your own, choose **Appeals**, then **New appeal*
    any or some number of its parts.
 3. Under **Views and counts**, click a view to change it, or type Y, N and U down a column. Point at a
    suggestion to see its views, and press **Apply** to make them so, or **Another way** to see others.
-   **Split the counts** looks for views on which the counts disagree.
+   **Split the counts** looks for views on which the counts disagree. **Join** gives a judge a
+   colleague's views.
 
 Ctrl+Z undoes a change, and in a text field only the typing there. Appeals are kept in the browser,
 and **Share** makes a link, a file or a printout.
@@ -117,6 +118,16 @@ short of running out of stack. Nothing else is proved about panics, and nothing 
   are drawn from stay as they were. A step settles just the views that it's given, or unsettles them if
   they all were. That a judge's or a point's lock gives it the right ones is only tested.
 
+**Joining**
+
+- A join gives the judge the colleague's view, or lack of one, on each point in the table where their own
+  isn't settled. **It changes nothing else: no other judge's view, no settled view, and none that's set
+  aside.**
+- **The views that it reports as changed are just those that did,** each once. If there are none, the
+  appeal is as it was. It also reports just the points on which the two still differ.
+- That the page's sentence and highlights follow that report, and that **one Undo takes back a whole
+  join**, are only tested.
+
 **The suggestions**
 
 - **Applying any way of a suggestion reverses its count.** Each count has one suggestion for each side
@@ -182,7 +193,7 @@ These are only tested:
   focus is in sight.
 - All that the page draws, and that its buttons call the rules with the right appeal. The table, the
   verdict, the report and each Apply are read back on 24 random appeals, and the way shown on 12 with
-  settled views, as well as on the examples.
+  settled views, as well as on the examples. Joins are read back on the examples and on random appeals.
 
 To check it all, run `stet prove --thorough` and `stet test --thorough --scripts`.
 
