@@ -1,5 +1,5 @@
 import ../examples
-import ./appeal { Judge }
+import ./appeal { Judge, Outline, max_depth }
 import ./drafting { Place, add_point }
 import ./helpers { random_problem, some_settled }
 
@@ -21,6 +21,13 @@ test "views that are set aside are neither taken nor counted, even if they're se
 
 test "a join is the same as setting each of the judge's views by hand" (seed: u64, pair: (u8, u8)) {
   it = random_problem(seed, 40)
+
+  // A drawn outline can be deeper than any appeal's may be.
+  if it.outline.lines().any(line => line.depth > max_depth) {
+    expect Outline.of(it.outline) is none
+    return
+  }
+
   bench = it.judges.map(id => Judge { id, name: "" })
   settled = some_settled(it, seed)
   before = Appeal { ..Appeal.blank(), outline: it.outline, bench, views: it.views, settled }
