@@ -106,8 +106,8 @@ short of running out of stack. Nothing else is proved about panics, and nothing 
 
 - **An undecided judge is never counted on either side.** A point's votes for a side are just the
   views recorded for that side. A win, on either count, stands however the undecided later decide.
-- **Both counts use the same views.** Each is the stated function of the appeal's one set of views,
-  and they agree on every single point. Neither ever gives an issue to both sides.
+- **Both counts use the same views.** Each is worked out from the appeal's one set of views, so they can
+  differ on a heading but never on a point. Neither ever gives an issue to both sides.
 - A heading needs the parts that its rule says, and all of them if its number is too high.
 
 **Settling**
@@ -133,8 +133,8 @@ short of running out of stack. Nothing else is proved about panics, and nothing 
 - **Applying any way of a suggestion reverses its count.** Each count has one suggestion for each side
   that isn't winning it, labeled with that count. The appeal that each way leads to is won by that side,
   and differs only in the views listed.
-- **No fewer unsettled views would do,** whichever way they went. This counts views by judge and point,
-  so it rests on the check of their ids, below.
+- **No fewer unsettled views would do,** whichever way they went. This rests on the check, below, that
+  no two judges or issues have the same id.
 - **A suggestion has no way only if no change to the unsettled views would give its side the count,**
   and never when nothing is settled.
 
@@ -142,8 +142,9 @@ short of running out of stack. Nothing else is proved about panics, and nothing 
 
 - **The headline names a side just when a majority holds all of some line of reasoning for it.** That
   side then wins both counts, and has a majority opinion.
-- An opinion's grounds decide the appeal, and each helps to. Its judges are just those who are recorded
-  for its side on every ground. It's rightly called a majority opinion, a dissent or a separate opinion.
+- An opinion's grounds are enough to decide the appeal. There may be more than it needs, such as both
+  parts of a heading that needs either. Its judges are just those who are recorded for its side on every
+  ground. It's rightly called a majority opinion, a dissent or a separate opinion.
 - A judge is listed as too undecided just when their own views leave the appeal open.
 - Reasoning is pieced together just when the count by issue has a winner and no reasoning has a
   majority. **Each of its grounds has a majority without the undecided,** and together they decide the
@@ -153,30 +154,33 @@ short of running out of stack. Nothing else is proved about panics, and nothing 
 
 - When the page says that no views can split the counts, none can.
 - **When it says that the settled views leave no split, they leave none.**
-- With up to 5 judges and 12 points, **Split the counts** finds a split if the settled views leave one,
-  and none has fewer changes.
-- Above that, it tries each count's suggestions and up to two splits of its own making. Of those that
-  split, it takes one with the fewest changes. That isn't always the nearest split there is.
+- With up to 5 judges and 12 points, **Split the counts** misses no split that the settled views leave,
+  and none has fewer changes than the one it finds.
+- Above that, it takes the nearest of a few splits that it tries, which isn't always the nearest there
+  is. The choice among them is proved, but that it comes up with a split at all is only tested.
+- At any size, that the views it comes up with really do split the counts isn't proved ahead, but is
+  checked on every call. On a small appeal, so is that it changes no more views than it counted.
 
 **Editing and keeping**
 
 - **No edit of the outline or the bench changes a remaining judge's view of a remaining point, or gives
-  a view to a new judge or point.** The same goes for which views are settled. An edit of one leaves the
-  other alone. Each edit in drafting.stet has this as its claim, so a new one needs it too.
-- Adding, removing, renaming and reseating judges do just that, and are refused only if the bench would
-  be empty, have more than nine judges or repeat an id. An add or a move that's refused does nothing.
-- Adding, changing or deleting an appeal leaves the docket's other appeals as they were.
-- A save writes over only the version of the appeal that it says it began from, and is refused only if
-  the docket has another. That the page names the right version is only tested.
-- No appeal is removed from the docket without a yes in a dialog. This one rests on Stet's experimental
-  model of a page. That it's the appeal which the dialog named is only tested.
+  a view to a new judge or point.** The same goes for which views are settled. Editing the outline leaves
+  the bench alone, and editing the bench leaves the outline alone. Each edit in drafting.stet has this as
+  its claim, so a new one needs it too.
+- Adding, removing and renaming judges do just that, and are refused only if the bench would be empty or
+  have more than nine judges. An add or a move that's refused does nothing. That moving a judge to another
+  seat keeps the same judges, in the order asked for, is only tested.
+- Adding, changing or deleting an appeal leaves the other appeals as they were.
+- A change is refused just when the saved appeal is no longer the version that the change began from.
+  That the page names the right version is only tested.
+- No appeal is deleted without a yes in a dialog. This one rests on Stet's experimental model of a page.
+  That it's the appeal which the dialog named is only tested.
 
-These are checked as the page runs:
+**The last three cover one save at a time.** If two tabs save at the same moment, as when several links
+are opened together, one tab's appeal or change can be lost without a warning (REVIEWS.md).
 
-- That **Split the counts** gives a real split, on every call. On a small appeal, so is that it changes
-  no more views than the search counted.
-- That ids are distinct and the limits are kept, whenever an outline or a bench is edited or read. It's
-  proved that the check lets no repeated id through. The outline's limits are only tested.
+Whenever an outline or a bench is edited or read, the page checks that its ids are distinct and its limits
+are kept. It's proved that this check lets no repeated id through. The outline's limits are only tested.
 
 These are only tested:
 
@@ -187,10 +191,10 @@ These are only tested:
   concurrence. So is that no ground with a majority is left out of what's pieced together.
 - That an edit of the outline makes the outline that was asked for, and isn't refused without cause.
   Random runs of edits are compared with a flat list.
-- Saving in the browser, Undo, two tabs at once, links and files. Random sessions are compared with a
+- Saving in the browser, Undo, two tabs taking turns, links and files. Random sessions are compared with a
   model of each appeal's versions.
-- That no two parties or judges read alike, that a printed table fits its sheet, and that the view in
-  focus is in sight.
+- That no two parties or judges read alike, that a printed table fits its sheet's width, and that the
+  view in focus is in sight.
 - All that the page draws, and that its buttons call the rules with the right appeal. The table, the
   verdict, the report and each Apply are read back on 24 random appeals, and the way shown on 12 with
   settled views, as well as on the examples. Joins are read back on the examples and on random appeals.
