@@ -64,3 +64,53 @@ the focus in narrow windows. With 9 judges and 99 points, a click or a split too
 
 README.md also says that **Split the counts** can miss a split on a larger appeal with settled views. It
 missed none in 120 tries with seven judges and two or three points, where trying every set found one.
+
+## 2027-01-09, at e8dc06b
+
+A second review of the same code, looking where the first didn't. The released site was driven in headless
+Chromium. Touch, high contrast and input methods were Chromium's emulations, and not real devices. The
+five bugs above weren't tried again.
+
+**No wrong opinion or lost appeal was found.** On 1,200 random appeals, the headline, each opinion's judges,
+that its grounds suffice, and which is a plurality or a concurrence agreed with trying every set of points.
+With nothing settled, **Split the counts** found a split on all of 800 larger appeals that have one.
+
+Also tried: the rule picker through deletes and Undo, a closed heading, moving issues and judges by
+keyboard, Undo during a move, 8 levels and a reload, the 101st issue, 60 appeals, Back and Forward, a frozen
+tab, blocked storage, a file saved again with Windows line ends, Hebrew names, and taps on a phone.
+
+### Bugs, worst first
+
+Both are small.
+
+1. **Typing through an input method makes each word a step for Undo, which brings back half-typed text.**
+   - Input: in a new appeal, type the appellant 山田太郎 as a Japanese keyboard does: やまだ, converted to
+     山田, and then たろう, converted to 太郎. Press the **Undo** button.
+   - Right: the name is empty again. README.md says that a run of typing is one step, and the user has
+     neither moved the focus nor typed over anything.
+   - Seen: the name becomes 山田たろう, then やまだ, and is empty only at the third Undo. Long text uses up
+     the steps. In Okafor, remove Eze, and type 200 words into the facts by pinyin, as "hetong" for 合同.
+     Undo then runs out before it brings Eze back.
+
+2. **In high contrast, pointing at a suggestion shows nothing, and every opinion's seats are empty.**
+   - Input: turn on forced colors, as a Windows contrast theme does. In Okafor, point at the first suggestion.
+   - Right: Castillo's view of 2.1 is marked. README.md says "Point at a suggestion to see its views". An
+     opinion's row of seats has one filled for each judge who joins it.
+   - Seen: the table is the same to the pixel, in a light theme and a dark one. In the dark one, an opinion
+     by two judges shows five empty seats. The cards' words are still right.
+
+### For the owner to decide
+
+- **Is it acceptable that Split the counts misses a split with only three views free?** README.md allows
+  a miss, and here is one. Have seven judges, and three points of which two are needed. Give the first six
+  NYN, YNY, YNY, NYN, YYN and NNN, settle them, and leave the seventh undecided. The page says "No split was
+  found.", yet typing N, Y, Y for the seventh splits the counts. An instructor could give up on a good problem.
+  It missed 20 of 3,536 tries with seven judges, four to six of them settled, and 1 of 1,600 of other shapes.
+- **Should Enter leave the heading that's being filled in?** In a new appeal, word point 1 "Negligence",
+  and press **Add a part**. Type "Duty", Enter, "Breach", Enter, "Harm". Only Duty is under Negligence. Breach
+  and Harm become points 2 and 3, because point 2 was still untitled. Under a heading that needs any of its
+  parts, that changes who wins.
+- **Should two versions of an appeal be told apart?** Copy Okafor twice, and **Appeals** lists two alike.
+  Each copy also renames the party, so its verdict reads "Harbor Ferries (copy) wins".
+- **Should the site work in a folder?** Served at /moot/, as on a course's site, it doesn't start. Opened
+  from disk, it asks for a web server. README.md doesn't say that it has to be at the top of a site.
