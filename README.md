@@ -10,12 +10,6 @@ reasoning has a majority, and the fewest changed views that would reverse each c
 
 It's written in Stet, whose pages are experimental. It has been tried only in Chromium.
 
-## A question for the owner
-
-**Should a join move a settled view?** The ticket has the judge take the colleague's view of each point,
-and doesn't mention settling. A settled view can't move, so a join leaves it alone and says so. A judge
-can therefore join a colleague and still differ from them. The other choice is to refuse such a join.
-
 ## Using it
 
     stet run --watch    # serves it at http://127.0.0.1:8080, and needs Node 22.15 or later
