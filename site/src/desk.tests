@@ -272,6 +272,63 @@ test "after any save and any trouble, the page warns just when something isn't k
   }
 }
 
+fn storage_of(tab: BrowserTab) -> Map<Text, Text?> {
+  Map.of(tab.stored_keys(:local), key => (key, tab.stored(:local, key)))
+}
+
+// Saves from the open appeal, and returns the names that should then be listed for this tab's part.
+fn save_as(tab: BrowserTab, save: Save, word: Str) -> List<Text> {
+  name = case_name(tab)
+  match save {
+    :edit_view => {
+      tab.click("Parties and judges")
+      tab.type(css("#appellant"), word)
+    }
+    :open_link => tab.visit("/#appeal={to_link_code(Appeal { ..Appeal.blank(), appellant: word })}")
+    else => save_by(tab, save)
+  }
+
+  match save {
+    :edit_view => [case_name(tab)]
+    :delete_appeal => []
+    else => [name, case_name(tab)]
+  }
+}
+
+// Tabs that save at the same moment can't see each other's writes, and the later write to a key
+// stands. So each tab here has a browser of its own, and the second is then given the first's
+// writes.
+test "whatever two tabs save at the same moment, both saves are kept and no other appeal changes" {
+  set_time_limit(240s)
+  for has_saved in [false, true] {
+    for (first, second) in Save.all.flat_map(one => Save.all.map(other => (one, other))) {
+      tabs = [1, 2].map(
+        number => open_blank_tab(browser: "{has_saved} {first.name} {second.name} {number}")
+      )
+      for tab in tabs {
+        if has_saved { tab.store(:local, "docket", to_json(example_docket())) }
+        tab.visit("/")
+      }
+
+      from_docket(tabs[1], "Marsh")
+      before = storage_of(tabs[0])
+      wanted = save_as(tabs[0], first, "Ames") + save_as(tabs[1], second, "Boyd")
+      (after, shown) = (storage_of(tabs[0]), case_name(tabs[1]))
+      for key in before.keys() + after.keys() {
+        if after.get(key) != before.get(key) {
+          tabs[1].store(:local, key, tabs[0].stored(:local, key))
+        }
+      }
+
+      expect second == :delete_appeal or case_name(tabs[1]) == shown
+      tabs[1].reload()
+      expect listed(tabs[1]).map(name => name.replace(" Split", "")).sorted()
+        == (wanted + ["Vance v. City of Alder"]).sorted()
+      for tab in tabs { tab.close() }
+    }
+  }
+}
+
 // What one tab has made of an appeal, oldest first, and which of those it last left in place.
 data Versions { all: List<Appeal>, at: Int }
 data Model { docket: Docket, chosen: Int = 0, made: Map<Int, Versions> = Map() }
