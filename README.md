@@ -66,8 +66,16 @@ A view that can't move, because the point is conceded or the judge was written t
 
 - An appeal has up to 9 judges and 100 issues, nested 8 deep.
 - A browser that crashes or is killed can lose its last minute of saves.
-- If the saved appeals can't be read, the page warns and starts again from the examples. Their text is
-  kept in the browser under `docket.unread`, where only a developer's tools can reach it.
+- Each appeal is saved by itself, so tabs can add, change and delete different appeals at the same moment.
+  If two change the same appeal at the same instant, one change may win without a warning. One link that's
+  opened twice at once may be added twice.
+- A tab whose save failed can go on failing once there's room, if another tab has changed that appeal
+  meanwhile. Save a file, and reload.
+- If the saved appeals can't be read, the page warns and starts again from the examples. If only some
+  can't, it warns and keeps the rest. The text is kept in the browser under keys that begin
+  `docket.unread`, where only a developer's tools can reach it.
+- Appeals that an earlier version saved under one key still open. That version can't see what this one
+  saves, so reload any tab that's still running it.
 
 ## Where the brief was silent
 
@@ -165,13 +173,13 @@ short of running out of stack. Nothing else is proved about panics, and nothing 
   have more than nine judges. An add or a move that's refused does nothing. That moving a judge to another
   seat keeps the same judges, in the order asked for, is only tested.
 - Adding, changing or deleting an appeal leaves the other appeals as they were.
+- **A save writes the records of just the appeals that it changed, and what's listed for an appeal depends
+  on no other's record.** That each record goes under a key of its own in the browser is only tested. Two
+  tabs that add at once draw their ids at random, and would draw the same about once in four billion times.
 - A change is refused just when the saved appeal is no longer the version that the change began from.
   That the page names the right version is only tested.
 - No appeal is deleted without a yes in a dialog. This one rests on Stet's experimental model of a page.
   That it's the appeal which the dialog named is only tested.
-
-**The last three cover one save at a time.** If two tabs save at the same moment, as when several links
-are opened together, one tab's appeal or change can be lost without a warning (REVIEWS.md).
 
 Whenever an outline or a bench is edited or read, the page checks that its ids are distinct and its limits
 are kept. It's proved that this check lets no repeated id through. The outline's limits are only tested.
@@ -187,6 +195,8 @@ These are only tested:
   Random runs of edits are compared with a flat list.
 - Saving in the browser, Undo, two tabs taking turns, links and files. Random sessions are compared with a
   model of each appeal's versions.
+- The order of the appeals, and that tabs which save at once lose nothing. Each kind of save is tried
+  against each, and four links are opened together in Chromium, 20 times.
 - That no two parties or judges read alike, that a printed table fits its sheet's width, and that the
   view in focus is in sight.
 - All that the page draws, and that its buttons call the rules with the right appeal. The table, the
@@ -201,3 +211,6 @@ The page uses the look, data_table, tree_view, sortable, undo, uploads' file but
 dialog, menus, tabs, toasts, tooltips and shortcuts widgets. It leaves out two that might have fitted.
 data_table's grid edits a record's fields through an editor, and a view here takes one click or key.
 panes fills a window of fixed height, and this page scrolls and prints as one sheet.
+
+It also leaves out storage.records, which can't read an appeal's newest version just before saving it. A tab
+that had missed another's change would then write over it.

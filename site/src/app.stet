@@ -51,9 +51,12 @@ fn run(command: Command) {
 
 view Brief() {
   <main>
-    if desk.was_unreadable {
+    if desk.loss is some(loss) {
       <p class="alert warning" role="alert">
-        "The appeals saved in this browser couldn’t be read, so the page has started again from the examples."
+        match loss {
+          :every_appeal => "The appeals saved in this browser couldn’t be read, so the page has started again from the examples."
+          :some_appeals => "Some of the appeals saved in this browser couldn’t be read, so they’re missing or out of date."
+        }
       </p>
     }
     if desk.is_unsaved {

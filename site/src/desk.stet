@@ -1,20 +1,20 @@
 // The saved appeals, and the one that's open. Everything that the page shows is worked out from it.
+import clock { random_id }
 import storage
 import extra/undo { History }
 import widgets/toasts
 import ./examples
+import ./keeping { Loss, saved_docket }
 import ./rules/appeal { Appeal }
-import ./rules/docket { Docket, to_json }
+import ./rules/docket { Docket }
 import ./rules/joining { Joining }
 import ./rules/settling
 import ./rules/split { changed_cells }
 import ./rules/typing { Field, wipes_text }
 import ./rules/views { Cell, Side, Views }
 
-live saved = storage.slot(
-  "docket",
+live saved = saved_docket(
   Docket.of([examples.ferry(), examples.contract(), examples.busker()]),
-  to_text: to_json<Docket>,
   on.outside_change: notice_outside_change(),
 )
 
@@ -28,8 +28,8 @@ pub live appeal = @saved.value.entry(@chosen_id).appeal
 pub live judges = @appeal.judges()
 pub live lines = @appeal.outline.lines()
 
-// The next save replaces what couldn't be read, but the person still has to hear of it.
-pub var was_unreadable = @saved.is_unreadable
+// The next save sets aside what couldn't be read, but the person still has to hear of it.
+pub var loss: Loss? = @saved.loss
 pub live is_unsaved = @saved.has_failed
 
 // The steps that Undo can take in one appeal, and the version that they lead back from.
@@ -125,7 +125,7 @@ pub fn redo() {
 }
 
 fn notice_outside_change() {
-  if @saved.is_unreadable { @was_unreadable = true }
+  if @saved.loss is not none { @loss = @saved.loss }
   forget_last_change()
 }
 
@@ -140,7 +140,11 @@ pub fn open(id: Int) {
   @last_opened.set(id)
 }
 
-pub fn add(added: Appeal) { open(@saved.change(it => it.add(added))) }
+// Another tab may be adding an appeal at this moment, so each skips a random number of ids.
+pub fn add(added: Appeal) {
+  skipped_ids = random_id(1 << 32)
+  open(@saved.change(it => it.add(added, skipped_ids: skipped_ids)))
+}
 
 pub fn delete(id: Int) {
   @saved.change(it => it.remove(id))

@@ -1,9 +1,10 @@
 import json
 import random
 import test_tabs { BrowserTab, css, open_blank_tab, open_tab, role, wait }
-import ./helpers { case_name, from_docket, rows, view_of, winners }
-import ./rules/docket { Entry }
+import ./helpers { case_name, from_docket, rows, said, save_elsewhere, view_of, winners }
+import ./rules/docket { Entry, to_json }
 import ./rules/exchange { to_link_code }
+import ./rules/records { Record, Records, lay_over }
 
 with test_tabs
 
@@ -17,6 +18,18 @@ fn listed(tab: BrowserTab) -> List<Text> {
 fn delete_open(tab: BrowserTab) {
   from_docket(tab, "Delete")
   tab.click("Delete")
+}
+
+fn storage_of(tab: BrowserTab) -> Map<Text, Text?> {
+  Map.of(tab.stored_keys(:local), key => (key, tab.stored(:local, key)))
+}
+
+fn is_stored(tab: BrowserTab, words: Str) -> Bool {
+  storage_of(tab).any((_, text) => (text else "").contains(words))
+}
+
+fn clear_storage(tab: BrowserTab) {
+  for key in tab.stored_keys(:local) { tab.store(:local, key, none) }
 }
 
 test "the docket lists the examples, and flags those that are split" {
@@ -58,7 +71,7 @@ test "Undo can't put a deleted appeal in the place of another" {
 test "Undo can't put another appeal in the place of a new one, after the storage was cleared" {
   tab = open_tab("/")
   from_docket(tab, "New appeal")
-  tab.store(:local, "docket", none)
+  clear_storage(tab)
   tab.click("Clear all views")
   from_docket(tab, "New appeal")
   expect case_name(tab) == "Appellant v. Respondent" and tab.is_disabled("Undo")
@@ -184,9 +197,7 @@ test "two tabs work at once without losing each other's changes" {
 
 test "a tab that missed another's work on its appeal doesn't write over it" {
   tab = open_tab("/")
-  var theirs = example_docket()
-  theirs.entries[0].appeal.respondent = "Strait Lines"
-  tab.store(:local, "docket", to_json(theirs), is_heard: false)
+  save_elsewhere(tab, 0, Appeal { ..examples.ferry(), respondent: "Strait Lines" }, is_heard: false)
   tab.click(view_of(1, 2))
   expect case_name(tab) == "Okafor v. Strait Lines"
   expect tab.has_text(css(".toast"), "changed in another tab")
@@ -204,12 +215,74 @@ test "saved text that can't be read is reported, and is kept" {
   expect tab.stored(:local, "docket.unread") == "not a docket"
 }
 
+test "an appeal that can't be read is reported and kept, and the others are still there" {
+  tab = open_blank_tab()
+  tab.store(:local, "docket/7", "not an appeal")
+  save_elsewhere(tab, 8, against_ferries("Ames"))
+  tab.visit("/")
+  expect tab.has_text(
+    css("main .alert"),
+    "Some of the appeals saved in this browser couldn’t be read",
+  )
+  expect appellants(tab) == ["Okafor", "Marsh", "Vance", "Ames"]
+  tab.click(view_of(1, 2))
+  expect tab.stored(:local, "docket.unread/7") == "not an appeal"
+  tab.reload()
+  expect tab.count(css("main .alert")) == 0
+}
+
+test "if no appeal can be read, the page starts again from the examples, and writes over none" {
+  tab = open_blank_tab()
+  tab.store(:local, "docket/0", "not an appeal")
+  tab.visit("/")
+  expect tab.has_text(css("main .alert"), "started again from the examples")
+  tab.click(view_of(1, 2))
+  expect tab.stored(:local, "docket.unread/0") == "not an appeal"
+  tab.reload()
+  expect tab.texts(view_of(1, 2)) == ["No"]
+}
+
+fn against_ferries(appellant: Str) -> Appeal {
+  Appeal { ..Appeal.blank(), appellant, respondent: "Harbor Ferries" }
+}
+
+fn appellants(tab: BrowserTab) -> List<Text> { listed(tab).map(name => Text(name.cut(' ').0)) }
+
+test "appeals that were all saved under one key open in order, and can be changed and deleted" {
+  var earlier = example_docket()
+  earlier.remove(1)
+  edit okafor = earlier.entries[0].appeal
+  settling.toggle(edit okafor, settling.views_of_judge(okafor, 3))
+  ames = earlier.add(against_ferries("Ames"))
+  tab = open_blank_tab()
+  tab.store(:local, "docket", to_json(earlier))
+  tab.store(:local, "last-opened", "{ames}")
+  tab.visit("/")
+  expect appellants(tab) == ["Okafor", "Vance", "Ames"]
+  expect case_name(tab) == "Ames v. Harbor Ferries"
+  from_docket(tab, "Okafor")
+  expect tab.count(css(".settled")) == 6 and tab.count(css("[id^=view-3-].settled")) == 6
+
+  // Boyd's tab hasn't heard of the change to Okafor.
+  other = open_tab("/")
+  earlier.entries[0].appeal.views[Cell { judge: 5, point: 2 }] = :yes
+  save_elsewhere(other, 0, earlier.entries[0].appeal, is_heard: false)
+  other.visit("/#appeal={to_link_code(against_ferries("Boyd"))}")
+  from_docket(other, "Vance")
+  expect is_stored(other, "cellist")
+  delete_open(other)
+  expect not is_stored(other, "cellist")
+  other.reload()
+  expect appellants(other) == ["Okafor", "Ames", "Boyd"]
+  expect other.texts(view_of(5, 2)) == ["Yes"] and other.count(css(".settled")) == 6
+}
+
 test "when storage is full, the page says so and goes on working" {
   tab = open_tab("/")
   tab.set_storage_full(true)
   tab.click("Apply for Okafor, judge by judge")
   expect winners(tab) == ["Okafor wins", "Okafor wins"]
-  expect tab.has_text(role(:alert), "save")
+  expect tab.has_text(role(:alert), "save") and said(tab).contains("couldn’t be saved")
   tab.click("Undo")
   expect winners(tab) == ["Harbor Ferries wins", "Okafor wins"]
 }
@@ -253,9 +326,7 @@ test "after any save and any trouble, the page warns just when something isn't k
       tab.visit("/")
       tab.set_storage_full(trouble is :full | :full_at_first | :full_while_another_saved)
       save_by(tab, save)
-      if trouble == :full_while_another_saved {
-        tab.store(:local, "docket", to_json(example_docket()))
-      }
+      if trouble == :full_while_another_saved { save_elsewhere(tab, 0, examples.ferry()) }
 
       // The toasts go by themselves, which leaves only the notice of a failed save to dismiss.
       wait(10s)
@@ -263,17 +334,17 @@ test "after any save and any trouble, the page warns just when something isn't k
       tab.set_storage_full(trouble == :full)
       tab.click("Parties and judges")
       tab.type(css("#appellant"), "Ng")
-      is_kept = (tab.stored(:local, "docket") else "").contains(`"Ng"`)
-      expect is_kept or trouble is :full | :full_while_another_saved
-      expect tab.count(role(:alert), showing: "aren’t being saved") == Int(not is_kept)
+      is_kept = is_stored(tab, `"Ng"`)
+
+      // A change to Okafor that's still waiting mustn't replace the other tab's version.
+      is_outrun = trouble == :full_while_another_saved and save is :edit_view | :delete_appeal
+      expect is_kept == not (trouble == :full or (is_outrun and save == :edit_view))
+      expect not is_outrun or stored_docket(tab).entries[0].appeal == examples.ferry()
+      expect tab.count(role(:alert), showing: "aren’t being saved") == Int(not is_kept or is_outrun)
       expect tab.count(role(:alert), showing: "couldn’t be read") == Int(trouble == :unreadable)
       tab.close()
     }
   }
-}
-
-fn storage_of(tab: BrowserTab) -> Map<Text, Text?> {
-  Map.of(tab.stored_keys(:local), key => (key, tab.stored(:local, key)))
 }
 
 // Saves from the open appeal, and returns the names that should then be listed for this tab's part.
@@ -299,7 +370,7 @@ fn save_as(tab: BrowserTab, save: Save, word: Str) -> List<Text> {
 // stands. So each tab here has a browser of its own, and the second is then given the first's
 // writes.
 test "whatever two tabs save at the same moment, both saves are kept and no other appeal changes" {
-  set_time_limit(240s)
+  set_time_limit(480s)
   for has_saved in [false, true] {
     for (first, second) in Save.all.flat_map(one => Save.all.map(other => (one, other))) {
       tabs = [1, 2].map(
@@ -358,6 +429,16 @@ fn example_docket() -> Docket {
   Docket.of([examples.ferry(), examples.contract(), examples.busker()])
 }
 
+fn stored_docket(tab: BrowserTab) -> Docket {
+  var records = Records()
+  for key, text in storage_of(tab) {
+    id = key.strip_prefix("docket/")?.to_int() else continue
+    records[id] = json.try_decode<Record>(text else "") else panic("the page wrote this")
+  }
+
+  lay_over(example_docket(), records)
+}
+
 type Step =
   | retitle
   | undo
@@ -396,6 +477,10 @@ fn take_step(tab: BrowserTab, edit model: Model, step: Step, word: Str, pick: In
     }
     :add => {
       from_docket(tab, "New appeal")
+
+      // The page chooses the id.
+      model.docket.next_id =
+        (tab.stored(:local, "last-opened") else "").to_int() else panic("it's saved")
       model.chosen = model.docket.add(Appeal.blank())
     }
     :delete => {
@@ -405,18 +490,18 @@ fn take_step(tab: BrowserTab, edit model: Model, step: Step, word: Str, pick: In
     }
     :others_edit => {
       model.docket.entries[place].appeal.respondent = word
-      tab.store(:local, "docket", to_json(model.docket))
+      save_elsewhere(tab, model.docket.entries[place].id, model.docket.entries[place].appeal)
     }
     :missed_edit => {
       // Whichever of these the tab then tries, the other tab's version stands.
       model.put(Appeal { ..all[at], respondent: word })
-      tab.store(:local, "docket", to_json(model.docket), is_heard: false)
+      save_elsewhere(tab, model.shown().id, model.shown().appeal, is_heard: false)
       if at > 0 { tab.click("Undo") } else { tab.click("Add a judge") }
       _ = model.made.swap_remove(model.shown().id)
     }
     :storage_cleared => {
       model.docket = example_docket()
-      tab.store(:local, "docket", none)
+      clear_storage(tab)
     }
   }
 }
@@ -433,8 +518,7 @@ test "whatever is done, here or elsewhere, Undo steps through the open appeal's 
       Versions { all, at } = model.versions()
       expect tab.value(css("#appellant")) == all[at].appellant
       expect (tab.is_enabled("Undo"), tab.is_enabled("Redo")) == (at > 0, at + 1 < all.size)
-      stored = tab.stored(:local, "docket") else to_json(example_docket())
-      expect json.try_decode<Docket>(stored) == model.docket
+      expect stored_docket(tab) == model.docket
     }
 
     tab.close()

@@ -1,5 +1,8 @@
 // Ways to read and work the page, for the page tests.
 import test_tabs { BrowserTab, css, open_tab, role }
+import ./rules/appeal { Appeal }
+import ./rules/docket { to_json }
+import ./rules/records { Record }
 
 pub fn view_of(judge: Int, point: Int) -> Text { css("#view-{judge}-{point}") }
 
@@ -36,6 +39,11 @@ pub fn have_join(tab: BrowserTab, judge: Str, colleague: Str) {
 // What the newest toast says, without the button that dismisses it.
 pub fn said(tab: BrowserTab) -> Text {
   (tab.texts(css(".toast")).first() else "").replace(" ×", "")
+}
+
+// Saves an appeal as another tab would. The examples' ids are 0, 1 and 2.
+pub fn save_elsewhere(tab: BrowserTab, id: Int, appeal: Appeal, is_heard: Bool = true) {
+  tab.store(:local, "docket/{id}", to_json(Record.kept(appeal)), is_heard: is_heard)
 }
 
 pub fn open_example(name: Str) -> BrowserTab {

@@ -95,6 +95,7 @@ class Tab:
         self.browser, self.context = browser, context
         made = browser.call("Target.createTarget", url="about:blank", browserContextId=context, newWindow=True)
         self.session = browser.call("Target.attachToTarget", targetId=made["targetId"], flatten=True)["sessionId"]
+        self.call("Emulation.setFocusEmulationEnabled", enabled=True)
         self.resize(1280, 800)
 
     def call(self, method, **params):
@@ -132,8 +133,20 @@ class Tab:
     def texts(self, selector):
         return self.evaluate(f"[...document.querySelectorAll({json.dumps(selector)})].map(it => it.textContent)")
 
+    def hover(self, selector):
+        x, y = self.evaluate(f"""{{
+            const element = document.querySelector({json.dumps(selector)});
+            element.scrollIntoView({{block: "nearest"}});
+            const box = element.getBoundingClientRect();
+            [box.x + box.width / 2, box.y + box.height / 2]
+        }}""")
+        self.call("Input.dispatchMouseEvent", type="mouseMoved", x=x, y=y)
+        return x, y
+
     def click(self, selector):
-        self.evaluate(f"document.querySelector({json.dumps(selector)}).click()")
+        x, y = self.hover(selector)
+        for kind in ["mousePressed", "mouseReleased"]:
+            self.call("Input.dispatchMouseEvent", type=kind, x=x, y=y, button="left", clickCount=1)
 
 
 def appeal(appellant, judges=3, points=2):

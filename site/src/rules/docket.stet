@@ -21,10 +21,12 @@ pub fn Docket.entry(self, id: Int) -> read Entry {
   @entries.first_where(entry => entry.id == id) else @entries[0]
 }
 
-pub fn Docket.add(edit self, take appeal: Appeal) -> Int {
+pub fn Docket.add(edit self, take appeal: Appeal, skipped_ids: Int = 0) -> Int {
   // It goes last, under an id of its own, and no appeal is written over.
   claim every entry in old @entries { entry.id != result }
   claim identical(@entries, old @entries + [Entry { id: result, appeal: old appeal }])
+
+  @next_id += skipped_ids
 
   // If the browser's storage was cleared, `put` may have brought back an id that's yet to be given.
   while @entries.any(entry => entry.id == @next_id) { @next_id += 1 }
@@ -78,6 +80,9 @@ pub fn Docket.remove(edit self, id: Int) {
   if @entries.all(entry => entry.id == id) { _ = @add(Appeal.blank()) }
   @entries = @entries.filter(entry => entry.id != id)
 }
+
+// Leaves a blank appeal in this one's place.
+pub fn Docket.erase(edit self, id: Int) { @put(id, Appeal.blank()) }
 
 // An outline's depth is limited, so this can't fail on any of the page's own types.
 pub fn to_json<T: Json>(value: T) -> Text {

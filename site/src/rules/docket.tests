@@ -1,6 +1,7 @@
 import ../examples
 import ./drafting { Place, add_point }
 import ./exchange { from_link_code, to_link_code }
+import ./records { Record }
 
 test "an appeal that's brought back after the storage was cleared isn't written over" {
   var docket = Docket.of([examples.ferry()])
@@ -21,5 +22,6 @@ test "the deepest outline that can be drafted can be read back, from the docket 
   while add_point(edit appeal, Place { parent: deepest }) is some(id) { deepest = id }
   docket = Docket.of([appeal])
   expect json.try_decode<Docket>(to_json(docket)) == docket
+  expect json.try_decode<Record>(to_json(Record.kept(appeal))) == Record.kept(appeal)
   expect from_link_code(to_link_code(appeal)) == appeal
 }

@@ -1,11 +1,10 @@
 import test_tabs { BrowserTab, css, open_tab, role }
 import ../examples
 import ../helpers {
-  from_docket, have_join, join_button, lock_of, open_example, rows, said, settle_judge, view_of,
-  winners,
+  from_docket, have_join, join_button, lock_of, open_example, rows, said, save_elsewhere,
+  settle_judge, view_of, winners,
 }
 import ../rules/appeal { Appeal, Judge }
-import ../rules/docket { Docket, to_json }
 import ../rules/drafting { Place, add_point }
 import ../rules/exchange { to_link_code }
 import ../rules/views { Cell }
@@ -168,9 +167,9 @@ test "a join that comes after another tab's unseen change isn't made, or announc
   for (judge, colleague) in [("Kerr", "Ito"), ("Ito", "Quinn")] {
     tab = open_tab("/", browser: judge)
     from_docket(tab, "Vance")
-    var theirs = Docket.of([examples.ferry(), examples.contract(), examples.busker()])
-    theirs.entries[2].appeal.views[Cell { judge: 1, point: 4 }] = :yes
-    tab.store(:local, "docket", to_json(theirs), is_heard: false)
+    var theirs = examples.busker()
+    theirs.views[Cell { judge: 1, point: 4 }] = :yes
+    save_elsewhere(tab, 2, theirs, is_heard: false)
     have_join(tab, judge, colleague)
     expect said(tab).contains("changed in another tab") and not tab.has_text(css(".toasts"), judge)
     expect column(tab, 1) == "Yes Yes Yes Yes" and column(tab, 3) == "Yes No Yes Yes"

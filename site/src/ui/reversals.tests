@@ -1,8 +1,9 @@
 import test_tabs { BrowserTab, css, open_tab }
 import ../examples
-import ../helpers { enter_views, from_docket, open_example, settle_judge, view_of, winners }
+import ../helpers {
+  enter_views, from_docket, open_example, save_elsewhere, settle_judge, view_of, winners,
+}
 import ../rules/appeal { Judge }
-import ../rules/docket { Docket, to_json }
 import ../rules/exchange { to_link_code }
 import ../rules/outline { Issue }
 
@@ -234,8 +235,7 @@ test "any change to the appeal returns to way 1" {
         tab.click("Undo")
         tab.click("Views and counts")
       }
-      :other_tab =>
-        tab.store(:local, "docket", to_json(Docket.of([examples.ferry(), examples.ferry()])))
+      :other_tab => for id in [0, 1] { save_elsewhere(tab, id, examples.ferry()) }
       :other_appeal => {
         tab.click("Appeals")
         tab.click(css("[role=menuitemradio]:nth-child(2)"))
