@@ -1,5 +1,5 @@
 import test_tabs { BrowserTab, css, open_tab, role }
-import ../helpers { from_docket, rows, winners }
+import ../helpers { enter_views, from_docket, rows, view_of, winners }
 
 with test_tabs
 
@@ -142,4 +142,40 @@ test "Enter goes on to a point that has no words yet, before it adds another" {
   }
 
   expect issues(tab) == ["1 First", "2 Second", "3 Untitled issue"]
+}
+
+fn selected_name(tab: BrowserTab) -> Text { tab.texts(css("form h2")).join("") }
+
+test "Enter stays under the heading that's being filled in" {
+  tab = editing("New appeal")
+  tab.press_in(css(wording_field), "enter")
+  tab.type(css(wording_field), "Negligence")
+  tab.click("Add a part")
+  for words in ["Duty", "Breach"] {
+    tab.type(css(wording_field), words)
+    tab.press("enter")
+  }
+
+  tab.type(css(wording_field), "Harm")
+  expect issues(tab)
+    == ["1 Negligence Needs all 3", "1.1 Duty", "1.2 Breach", "1.3 Harm", "2 Untitled issue"]
+
+  tab.click(issue("Negligence"))
+  tab.type(css("#rule"), "Any one of its parts")
+  tab.click("Views and counts")
+  enter_views(tab, view_of(1, 4), "ynny".repeat(3))
+  expect winners(tab) == ["Appellant wins", "Appellant wins"]
+  expect rows(tab)[5] == "The appeal succeeds Needs both Yes Yes Yes Yes 3–0 Yes 2 of 2"
+}
+
+test "Enter on a heading's last part adds one, though the next heading is untitled" {
+  tab = editing("Okafor")
+  tab.click(issue("The waiver"))
+  tab.type(css(wording_field), "")
+  for _ in 0..2 {
+    tab.click(issue("The crew"))
+    tab.press_in(css(wording_field), "enter")
+    expect selected_name(tab) == "Point 2.3" and issues(tab).size == 9
+    expect issues(tab)[4..6] == ["2.3 Untitled issue", "3 Untitled issue Needs 2 of 3"]
+  }
 }
