@@ -1,5 +1,9 @@
+import random
 import test_tabs { BrowserTab, css, open_tab, role }
 import ../helpers { enter_views, from_docket, rows, view_of, winners }
+import ../rules/appeal { Appeal }
+import ../rules/exchange { to_link_code }
+import ../rules/helpers as problems
 
 with test_tabs
 
@@ -177,5 +181,52 @@ test "Enter on a heading's last part adds one, though the next heading is untitl
     tab.press_in(css(wording_field), "enter")
     expect selected_name(tab) == "Point 2.3" and issues(tab).size == 9
     expect issues(tab)[4..6] == ["2.3 Untitled issue", "3 Untitled issue Needs 2 of 3"]
+  }
+}
+
+// The number that a heading's parts begin with, as "2." for 2.1.
+fn heading_of(number: Str) -> Str { number[..(number.find_last('.') else -1) + 1] }
+
+test "in any outline, Enter goes to an untitled line in its heading, or else acts as the first button" {
+  set_time_limit(240s)
+  for seed in 0..6 {
+    var appeal = Appeal {
+      ..Appeal.blank(),
+      outline: problems.random_problem(u64(seed), 5, judge_count: 1).outline,
+    }
+
+    var rng = random.new(u64(seed))
+    for line in appeal.outline.lines() {
+      if rng.below(3) > 0 { drafting.retitle(edit appeal, line.id, "") }
+    }
+
+    tab = open_tab("/#appeal={to_link_code(appeal)}", browser: "drafter {seed}")
+    tab.click("Edit the outline")
+    (lines, before) = (appeal.outline.lines(), issues(tab))
+    for at, line in lines {
+      row = if at == 0 { css("button.whole") } else { css("[role=treeitem]", text: before[at - 1]) }
+      tab.click(row)
+      tab.press_in(css(wording_field), "enter")
+      (reached, after) = (selected_name(tab), issues(tab))
+      number = reached.cut(' ').1 else ""
+      expect number.starts_with(heading_of(line.number))
+      expect tab.is_focused(css(wording_field)) and tab.value(css(wording_field)) == ""
+
+      if lines.get(at + 1) is some(next)
+          and next.title == ""
+          and (next.number == "{line.number}.1"
+            or heading_of(next.number) == heading_of(line.number)) {
+        expect number == next.number and after == before
+        continue
+      }
+
+      tab.click("Undo")
+      tab.click(row)
+      tab.click(css("form button.primary"))
+      expect selected_name(tab) == reached and issues(tab) == after
+      tab.click("Undo")
+    }
+
+    tab.close()
   }
 }
