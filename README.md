@@ -19,7 +19,9 @@ It opens on three examples. For your own, choose **Appeals**, then **New appeal*
 
 1. Under **Parties and judges**, name the sides and seat the bench.
 2. Under **Edit the outline**, word each issue so that "yes" helps the appellant. A heading needs all,
-   any or some number of its parts.
+   any or some number of its parts. **Enter never leaves the heading that you're in.** It goes on to the
+   next line if that's untitled, and is the issue's first part or directly under the same heading.
+   Otherwise it does what the form's first button does.
 3. Under **Views and counts**, click a view to change it, or type Y, N and U down a column. Point at a
    suggestion to see its views, and press **Apply** to make them so, or **Another way** to see others.
    **Split the counts** looks for views on which the counts disagree. **Join** gives a judge a
@@ -192,7 +194,7 @@ These are only tested:
 - The order of the opinions, which narrower ones are left out, and which is a plurality and which a
   concurrence. So is that no ground with a majority is left out of what's pieced together.
 - That an edit of the outline makes the outline that was asked for, and isn't refused without cause.
-  Random runs of edits are compared with a flat list.
+  Random runs of edits are compared with a flat list, and Enter is tried on each line of random outlines.
 - Saving in the browser, Undo, two tabs taking turns, links and files. Random sessions are compared with a
   model of each appeal's versions.
 - The order of the appeals, and that tabs which save at once lose nothing. Each kind of save is tried

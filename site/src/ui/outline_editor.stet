@@ -145,11 +145,12 @@ view Mover(id: Int, step: movable.Step, label: Str, icon: icons.Drawing) {
   </button>
 }
 
-// Enter needn't add a point if the next line is still waiting for its words.
+// Enter needn't add a point if the next line is still waiting for its words. A line that's less
+// deep is outside this issue's heading, and any other is its first part or its neighbor.
 fn go_to_untitled(after: Int) -> Bool {
   at = desk.lines.find_where(line => line.id == after) else return false
   next = desk.lines.get(at + 1) else return false
-  if not next.title.is_blank() { return false }
+  if not next.title.is_blank() or next.depth < desk.lines[at].depth { return false }
   @selected_id = next.id
   Window.focus("wording")
   true
