@@ -1,5 +1,9 @@
 import test_tabs { BrowserTab, css, open_tab, role }
 import ../helpers { enter_views, view_of, winners }
+import ../rules/appeal { Appeal }
+import ../rules/exchange { to_link_code }
+import ../rules/outline { Issue }
+import ../rules/views { Cell, Views, record }
 
 with test_tabs
 
@@ -57,4 +61,23 @@ test "a tied pillar is called open, as it is in the table" {
   enter_views(tab, view_of(1, 4), "u")
   expect tab.attribute(css(".pillar.for-neither"), "data-tip") == "2 It breached that duty: Open"
   expect tab.name_of(css(".pillar.for-neither")) == "2 It breached that duty: Open"
+}
+
+// An appeal that needs all of this many points, on each of which every judge has this view.
+fn with_parts(count: Int, side: Side?, appellant: Str = "Ames") -> BrowserTab {
+  parts = List.filled_by(count, at => Issue { id: at + 2, title: "Part" })
+  var views = Views()
+  for part in parts {
+    for judge in 1..=3 { record(edit views, Cell { judge, point: part.id }, side) }
+  }
+
+  outline = Issue { id: 1, title: "The appeal succeeds", parts }
+  appeal = Appeal { ..Appeal.blank(), appellant, respondent: "Harbor Ferries", outline, views }
+  open_tab("/#appeal={to_link_code(appeal)}")
+}
+
+test "26 pillars leave the winner's name clear" {
+  tab = with_parts(26, :yes)
+  winner = tab.bounding_boxes(css(".winner"))[1]
+  expect not tab.bounding_boxes(css(".pillar")).any(pillar => pillar.overlaps(winner))
 }
