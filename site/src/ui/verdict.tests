@@ -1,4 +1,4 @@
-import test_tabs { BrowserTab, css, open_tab, role }
+import test_tabs { BoundingBox, BrowserTab, css, open_tab, role }
 import ../helpers { enter_views, view_of, winners }
 import ../rules/appeal { Appeal }
 import ../rules/exchange { to_link_code }
@@ -80,4 +80,46 @@ test "26 pillars leave the winner's name clear" {
   tab = with_parts(26, :yes)
   winner = tab.bounding_boxes(css(".winner"))[1]
   expect not tab.bounding_boxes(css(".pillar")).any(pillar => pillar.overlaps(winner))
+}
+
+// Layout rounds to a fraction of a pixel.
+fn holds(outer: BoundingBox, inner: BoundingBox) -> Bool {
+  outer.x - 0.1 <= inner.x
+    and inner.x + inner.width <= outer.x + outer.width + 0.1
+    and outer.y - 0.1 <= inner.y
+    and inner.y + inner.height <= outer.y + outer.height + 0.1
+}
+
+fn expect_courthouse_fits(tab: BrowserTab, count: Int) {
+  (space, pillars) = (tab.bounding_boxes(css(".picture"))[1], tab.bounding_boxes(css(".pillar")))
+  expect pillars.size == count and pillars.all(pillar => pillar.width >= 0.5)
+  expect tab.bounding_boxes(css(".pediment, .pillars, .pillar")).all(box => holds(space, box))
+  expect not tab.bounding_boxes(css(".words, .accord")).any(words => words.overlaps(space))
+  for at in 1..count { expect not pillars[at - 1].overlaps(pillars[at]) }
+  expect not tab.overflows_horizontally(css("html, .verdict, .words, .pillar"))
+}
+
+test "however many parts there are, the courthouse keeps to its own space, and names each part" {
+  set_time_limit(480s)
+  for count in [1, 3, 9, 10, 14, 20, 26, 50, 99] {
+    for side in [some(Side.yes), none] {
+      tab = with_parts(count, side, appellant: if count == 9 { "Ames".repeat(30) } else { "Ames" })
+      for (width, is_printing) in [(1280, false), (1130, false), (390, false), (716, true)] {
+        tab.resize(width, 900)
+        tab.set_printing(is_printing)
+        expect_courthouse_fits(tab, count)
+      }
+
+      expect side is none or count == 9 or winners(tab) == ["Ames wins", "Ames wins"]
+      expect tab.count(css(".pillar[role=img][aria-label$='Part: {wording.finding_name(side)}']"))
+        == count
+      expect tab.name_of(css(".pillar:last-child")).starts_with("{count} Part")
+      tab.close()
+    }
+  }
+}
+
+test "a few pillars are numbered" {
+  expect open_tab("/").texts(css(".pillar")) == ["1", "2", "3"]
+  expect with_parts(9, :yes).texts(css(".pillar")).join("") == "123456789"
 }
