@@ -92,6 +92,8 @@ A view that can't move, because the point is conceded or the judge was written t
 - A point that's given parts becomes a heading. Its views are set aside until it's a point again. A
   heading that's left with fewer parts than its number needs all of them, and keeps the number for when
   it has more. A number below 1, which only a file or a link can have, means any.
+- The courthouse has a pillar for each part of the whole appeal. With more than nine, their numbers are left
+  off, and a pillar's tooltip and a screen reader still give its part and result.
 - Parties with one name are marked as appellant and respondent. If two judges have one name, each
   judge's seat is shown.
 - Each appeal has its own 200 steps of Undo, which last until the page is reloaded or another tab changes
@@ -200,7 +202,7 @@ These are only tested:
 - The order of the appeals, and that tabs which save at once lose nothing. Each kind of save is tried
   against each, and four links are opened together in Chromium, 20 times.
 - That no two parties or judges read alike, that a printed table fits its sheet's width, and that the
-  view in focus is in sight.
+  view in focus is in sight. So is that the courthouse keeps to its own space, with up to 99 pillars.
 - All that the page draws, and that its buttons call the rules with the right appeal. The table, the
   verdict, the report and each Apply are read back on 24 random appeals, and the way shown on 12 with
   settled views, as well as on the examples. Joins are read back on the examples and on random appeals.

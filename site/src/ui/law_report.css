@@ -1,11 +1,11 @@
-.report { display: grid; gap: 0.9rem; }
+.report { display: grid; gap: 0.9rem; overflow-wrap: anywhere; }
 h2 { margin: 0; font-size: 1.4rem; }
 .report > header p, .silent { margin: 0.2rem 0 0; color: var(--muted-foreground); }
 
 .opinions { display: grid; grid-template-columns: repeat(auto-fill, minmax(min(19rem, 100%), 1fr)); gap: 0.8rem; }
 .opinions:empty { display: none; }
 
-.opinion { padding: 0.9rem 1rem 1rem; overflow-wrap: anywhere; break-inside: avoid; }
+.opinion { padding: 0.9rem 1rem 1rem; break-inside: avoid; }
 .opinion-majority { border-color: var(--tone); background: var(--tone-soft); }
 .patchwork { grid-column: 1 / -1; border: 1px dashed var(--tone); background: none; }
 .patchwork ul { display: flex; flex-wrap: wrap; gap: 0.2rem 1.75rem; }

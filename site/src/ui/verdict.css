@@ -18,7 +18,7 @@
 .accord-split { color: var(--gold); }
 .accord-split .sign { background: var(--gold-soft); }
 
-.picture { display: grid; flex: none; align-content: end; width: 10.5rem; height: 5rem; }
+.picture { display: grid; grid-template-columns: minmax(0, 1fr); flex: none; align-content: end; width: 10.5rem; height: 5rem; }
 
 .bench { display: flex; flex-flow: row wrap; gap: 0 2px; justify-content: center; align-items: end; }
 .bench::after {
@@ -38,7 +38,9 @@
 .judge.for-neither .bands { display: none; }
 
 .pediment { height: 1.7rem; background: var(--tone); clip-path: polygon(50% 0, 100% 80%, 100% 100%, 0 100%, 0 80%); transition: background 0.25s; }
-.pillars { display: flex; gap: 1%; justify-content: space-around; height: 3.3rem; padding: 2px 4%; border-bottom: 5px solid var(--wood); }
+
+/* However many pillars there are, the gaps leave them most of the width. */
+.pillars { display: flex; gap: min(1%, 25% / var(--count)); justify-content: space-around; height: 3.3rem; padding: 2px 4%; border-bottom: 5px solid var(--wood); }
 
 .pillar {
   display: grid;
@@ -52,7 +54,8 @@
   font: 700 0.8rem var(--font-heading);
 }
 
-.pillar.for-neither { border: 1px dashed var(--tone); background: none; color: var(--tone); }
+/* An outline takes no room, where a border would make each pillar at least 2px wide. */
+.pillar.for-neither { border: 0; outline: 1px dashed var(--tone); outline-offset: -1px; background: none; color: var(--tone); }
 
 @media (max-width: 70rem) {
   .result { flex-direction: column; gap: 0.7rem; align-self: start; text-align: center; }

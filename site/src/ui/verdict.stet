@@ -95,18 +95,21 @@ view Bench() {
   </div>
 }
 
+// With more, a pillar is too narrow for the numbers that have two digits.
+const max_numbered = 9
+
 view Courthouse() {
   outline = desk.appeal.outline
   pillars = desk.lines.filter(line => line.depth == if outline.is_point() { 0 } else { 1 })
 
   <div class="pediment"></div>
-  <div class="pillars">
+  <div class="pillars" style.--count="{pillars.size}">
     for line in pillars key line.id {
       issue = outline.find(line.id) else continue
       side = tally.winner(:by_issue, issue, desk.judges, desk.appeal.views)
       label = "{wording.cited(line.number, line.title)}: {wording.finding_name(side)}"
       <div class="pillar {wording.tone(side)}" role="img" aria-label={label} data-tip={label}>
-        {line.number}
+        if pillars.size <= max_numbered { {line.number} }
       </div>
     }
   </div>
