@@ -67,6 +67,8 @@ A view that can't move, because the point is conceded or the judge was written t
 ## Limits
 
 - An appeal has up to 9 judges and 100 issues, nested 8 deep.
+- A printed table has the judges' names at the top of each sheet, unless one is so long that it takes a
+  quarter of the sheet. With nine judges, that's a name of about 100 letters.
 - A browser that crashes or is killed can lose its last minute of saves.
 - Each appeal is saved by itself, so tabs can add, change and delete different appeals at the same moment.
   If two change the same appeal at the same instant, one change may win without a warning. One link that's
@@ -203,6 +205,8 @@ These are only tested:
   against each, and four links are opened together in Chromium, 20 times.
 - That no two parties or judges read alike, that a printed table fits its sheet's width, and that the
   view in focus is in sight. So is that the courthouse keeps to its own space, with up to 99 pillars.
+- That nothing is covered or cut off where a sheet ends. Some 60 appeals are printed on Letter paper, and
+  their letters are read back from the PDF.
 - All that the page draws, and that its buttons call the rules with the right appeal. The table, the
   verdict, the report and each Apply are read back on 24 random appeals, and the way shown on 12 with
   settled views, as well as on the examples. Joins are read back on the examples and on random appeals.

@@ -78,6 +78,7 @@ with Chromium() as browser:
         title_sizes.add(sheets[0][0].size)
     assert len(title_sizes) == 1, f"the printout shrinks: {title_sizes}"
 
-    for seed in range(int(sys.argv[1]) if sys.argv[1:] else 16):
+    # 20 ends a sheet within the verdict, and 299 has opinions that are longer than a sheet.
+    for seed in [*range(12), 20, 299]:
         tab.visit(link_to(drawn_appeal(seed)))
         print_whole(tab, f"seed {seed}", tab.texts(".winner, .suggestion h3"))

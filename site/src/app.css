@@ -23,4 +23,11 @@ hgroup p { margin: 0.2rem 0 0; color: var(--muted-foreground); white-space: pre-
 
 @media print {
   .stages, .alert { display: none; }
+
+  /* A grid places its rows before a table's head is repeated on the next sheet, so the table then
+     runs over what follows. Blocks make room. */
+  main, .stage, .counting { display: block; }
+  hgroup { margin-block: 0 1.1rem; }
+  .stage { margin-top: 1.1rem; }
+  .beside { margin-block: 1.5rem; }
 }

@@ -20,3 +20,13 @@ h2 { margin: 0; font-size: 1.4rem; }
 ul { display: grid; gap: 0.2rem; margin: 0; padding: 0; font-size: 0.85rem; line-height: 1.35; list-style: none; }
 li { display: flex; gap: 0.5rem; margin: 0; }
 li b { flex: none; }
+
+/* A grid misplaces the card after one that's longer than a sheet, so long ones are stacked. */
+@media print {
+  .report, .opinions:has(li:nth-child(9)), .opinion:not(.patchwork) ul { display: block; }
+  .report > header { break-inside: avoid; }
+  .report > .opinions, .report > .silent { margin-top: 0.9rem; }
+  .opinions:has(li:nth-child(9)) .opinion + .opinion { margin-top: 0.8rem; }
+  .opinion:not(.patchwork) li + li { margin-top: 0.2rem; }
+  li { break-inside: avoid; }
+}

@@ -17,5 +17,5 @@ small { color: var(--muted-foreground); }
 
 @media print {
   button, .split-offer { display: none; }
-  .suggestion { break-inside: avoid; }
+  .reversals, .suggestion { break-inside: avoid; }
 }

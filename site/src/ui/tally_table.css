@@ -68,6 +68,7 @@
 
 @media print {
   .tally { overflow: clip; }
+  .tally :global(tr) { break-inside: avoid; }
 
   /* Paper can't scroll, so the columns share its width and whatever is too long for one wraps. */
   .tally :global(table) { width: 100%; table-layout: fixed; }
@@ -81,7 +82,9 @@
   .result { display: block; padding-inline: 0.3rem; white-space: normal; }
   .result b { display: block; }
 
-  /* With seven judges or more, a column is too narrow for most names, so they run up it. */
-  .tally :global(tr:has(th:nth-child(10))) .judge-name { display: inline-block; writing-mode: sideways-lr; white-space: nowrap; }
+  /* With seven judges or more, a column is too narrow for most names, so they run up it. A
+     long one wraps instead, since a head that takes a quarter of the sheet isn't repeated. */
+  .judge-name.long { display: block; line-height: 1.1; }
+  .tally :global(tr:has(th:nth-child(10))) .judge-name:not(.long) { display: inline-block; writing-mode: sideways-lr; white-space: nowrap; }
   .how-to, .under-table button { display: none; }
 }

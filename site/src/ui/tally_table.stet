@@ -65,7 +65,7 @@ pub view TallyTable() {
 
 view JudgeHeader(judge: Int, name: Str) {
   <th scope="col" class="judge" aria-label={name}>
-    <span class="judge-name">{name}</span>
+    <span class="judge-name" class.long={name.char_count() > 28}>{name}</span>
     <Lock cells={settling.views_of_judge(desk.appeal, judge)} label="every view of {name}"/>
     if desk.judges.size > 1 { <JoinMenu judge={judge} name={name}/> }
   </th>

@@ -4,6 +4,7 @@
   gap: 1rem 1.75rem;
   align-items: center;
   padding: 1rem 1.5rem;
+  break-inside: avoid;
 }
 
 .result { display: flex; gap: 1.25rem; align-items: center; }
