@@ -1,0 +1,63 @@
+#!/usr/bin/env python3
+"""With forced colors, in a light theme and a dark one, every mark can still be seen."""
+import json
+import sys
+
+sys.dont_write_bytecode = True
+from support.chromium import Chromium
+
+# The brightness of each pixel of a picture, a row at a time, from 0 to 1.
+READ_PIXELS = """async png => {
+    const image = await createImageBitmap(new Blob([Uint8Array.from(atob(png), it => it.charCodeAt(0))]));
+    const canvas = new OffscreenCanvas(image.width, image.height).getContext("2d");
+    canvas.drawImage(image, 0, 0);
+    const {data} = canvas.getImageData(0, 0, image.width, image.height);
+    const light = at => [0.2126, 0.7152, 0.0722].reduce((sum, share, c) => sum + share * (data[at + c] / 255) ** 2.2, 0);
+    return Array.from({length: image.height}, (_, y) => Array.from({length: image.width}, (_, x) => light(4 * (y * image.width + x))));
+}"""
+
+
+def pictures(tab, selector, margin=0):
+    """The pixels of each match, once the page has stopped moving."""
+    tab.evaluate("new Promise(done => requestAnimationFrame(() => requestAnimationFrame(done)))")
+    tab.evaluate("document.getAnimations().forEach(it => it.finish())")
+    boxes = tab.evaluate(f"""[...document.querySelectorAll({json.dumps(selector)})]
+        .map(it => it.getBoundingClientRect())
+        .map(it => [it.left - {margin}, it.top - {margin}, it.right + {margin}, it.bottom + {margin}].map(Math.round))""")
+    assert boxes, f"nothing matches {selector}"
+    x, y = min(box[0] for box in boxes), min(box[1] for box in boxes)
+    clip = dict(x=x, y=y, width=max(box[2] for box in boxes) - x, height=max(box[3] for box in boxes) - y, scale=1)
+    rows = tab.evaluate(f"({READ_PIXELS})('{tab.call('Page.captureScreenshot', clip=clip)['data']}')")
+    return [[row[left - x:right - x] for row in rows[top - y:bottom - y]] for left, top, right, bottom in boxes]
+
+
+def contrast(one, other):
+    return (max(one, other) + 0.05) / (min(one, other) + 0.05)
+
+
+def differ(one, other):
+    """Whether a person could tell two pictures apart, without telling hues apart."""
+    return sum(contrast(a, b) >= 3 for rows in zip(one, other) for a, b in zip(*rows)) >= 20
+
+
+def marked_by_pointing(tab):
+    tab.hover("h1")
+    before = pictures(tab, ".view", margin=3)
+    tab.hover(".suggestion h3")
+    ids = tab.evaluate("[...document.querySelectorAll('.view')].map(it => it.id)")
+    return [id for id, *pair in zip(ids, before, pictures(tab, ".view", margin=3)) if differ(*pair)]
+
+
+with Chromium() as browser:
+    for theme in ["light", "dark"]:
+        [tab] = browser.new_tabs(1)
+        tab.resize(1280, 2000)
+        tab.call("Emulation.setEmulatedMedia", features=[
+            {"name": "forced-colors", "value": "active"}, {"name": "prefers-color-scheme", "value": theme},
+        ])
+        tab.visit("/")
+
+        # The first suggestion is Castillo's view of 2.1.
+        assert marked_by_pointing(tab) == ["view-3-4"], f"{theme}: the suggestion isn't marked"
+        tab.click("[aria-label='Settle every view of Abara']")
+        assert marked_by_pointing(tab) == ["view-3-4"], f"{theme}: it isn't marked beside settled views"
