@@ -1,5 +1,6 @@
 #!/usr/bin/env python3
 """With forced colors, in a light theme and a dark one, every mark can still be seen."""
+import itertools
 import json
 import sys
 
@@ -48,16 +49,68 @@ def marked_by_pointing(tab):
     return [id for id, *pair in zip(ids, before, pictures(tab, ".view", margin=3)) if differ(*pair)]
 
 
+def expect_suggestion_marked(tab):
+    # The first suggestion is Castillo's view of 2.1.
+    assert marked_by_pointing(tab) == ["view-3-4"], "the suggestion isn't marked"
+    tab.click("[aria-label='Settle every view of Abara']")
+    assert marked_by_pointing(tab) == ["view-3-4"], "it isn't marked beside settled views"
+
+
+def expect_shapes_filled(tab):
+    ground = pictures(tab, "h1")[0][0][-1]
+
+    def filled(selector, down):
+        middles = [rows[int(down * len(rows))][len(rows[0]) // 2] for rows in pictures(tab, selector)]
+        return [contrast(middle, ground) >= 3 for middle in middles]
+
+    assert filled(".opinion-plurality .seats span", 0.5) == [False, False, True, True, False], "the plurality's seats"
+    joins = tab.evaluate("[...document.querySelectorAll('.seats span')].map(it => it.matches('.joins'))")
+    assert filled(".seats span", 0.5) == joins, "an opinion's seats"
+    assert filled(".pediment", 0.5) == [True], "the roof"
+    assert filled(".pillar", 0.2) == filled(".pillar", 0.8) == [True] * 3, "the pillars"
+    assert filled("svg.judge", 0.2) == [True] * 5, "the judges"
+
+
+def expect_legible(tab, selector, inset=0):
+    for rows in pictures(tab, selector, margin=-inset):
+        assert contrast(min(map(min, rows)), max(map(max, rows))) >= 4.5, f"can't read {selector}"
+
+
+def expect_states_differ(tab):
+    """Every mix of marks that one view can have looks unlike every other."""
+    tab.call("Input.dispatchKeyEvent", type="keyDown", key="Shift")
+    mixes = ["", "marked", "settled", "changed", "marked changed"]
+    for view in ["#view-2-4", "#view-3-4", "#view-3-9"]:
+        looks, plain = {}, tab.evaluate(f"document.querySelector('{view}').className")
+        for mix, step in itertools.product(mixes, ["focus", "blur"]):
+            tab.evaluate(f"{{ const it = document.querySelector('{view}'); it.className = '{plain} {mix}'; it.{step}() }}")
+            [looks[mix, step]] = pictures(tab, view, margin=5)
+            expect_legible(tab, view, inset=7)
+        for one, other in itertools.combinations(looks, 2):
+            assert differ(looks[one], looks[other]), f"{one} looks like {other}"
+
+
+def expect_pressed_buttons_legible(tab):
+    tab.click("[aria-label='Settle every view of Abara']")
+    expect_legible(tab, ".lock[aria-pressed=true] svg")
+    tab.click("[role=tab]:nth-child(2)")
+    expect_legible(tab, ".whole[aria-pressed=true] > *")
+
+
+CHECKS = [expect_suggestion_marked, expect_shapes_filled, expect_states_differ, expect_pressed_buttons_legible]
+faults = []
 with Chromium() as browser:
-    for theme in ["light", "dark"]:
+    for theme, check in itertools.product(["light", "dark"], CHECKS):
         [tab] = browser.new_tabs(1)
         tab.resize(1280, 2000)
         tab.call("Emulation.setEmulatedMedia", features=[
             {"name": "forced-colors", "value": "active"}, {"name": "prefers-color-scheme", "value": theme},
         ])
         tab.visit("/")
+        try:
+            check(tab)
+        except AssertionError as fault:
+            faults.append(f"{theme}: {fault}")
+        tab.close_with_others()
 
-        # The first suggestion is Castillo's view of 2.1.
-        assert marked_by_pointing(tab) == ["view-3-4"], f"{theme}: the suggestion isn't marked"
-        tab.click("[aria-label='Settle every view of Abara']")
-        assert marked_by_pointing(tab) == ["view-3-4"], f"{theme}: it isn't marked beside settled views"
+sys.exit("\n".join(faults) or None)
