@@ -96,6 +96,8 @@ A view that can't move, because the point is conceded or the judge was written t
   it has more. A number below 1, which only a file or a link can have, means any.
 - The courthouse has a pillar for each part of the whole appeal. With more than nine, their numbers are left
   off, and a pillar's tooltip and a screen reader still give its part and result.
+- In a high contrast theme, a suggestion's views are drawn in reverse, and the bench and the courthouse keep
+  their own colors.
 - Parties with one name are marked as appellant and respondent. If two judges have one name, each
   judge's seat is shown.
 - Each appeal has its own 200 steps of Undo, which last until the page is reloaded or another tab changes
@@ -207,6 +209,8 @@ These are only tested:
   view in focus is in sight. So is that the courthouse keeps to its own space, with up to 99 pillars.
 - That nothing is covered or cut off where a sheet ends. Some 60 appeals are printed on Letter paper, and
   their letters are read back from the PDF.
+- That each mark can be seen in high contrast, light and dark. It's read from the pixels of Chromium's
+  emulation, and hasn't been tried in a real contrast theme.
 - All that the page draws, and that its buttons call the rules with the right appeal. The table, the
   verdict, the report and each Apply are read back on 24 random appeals, and the way shown on 12 with
   settled views, as well as on the examples. Joins are read back on the examples and on random appeals.

@@ -95,6 +95,8 @@ def expect_pressed_buttons_legible(tab):
     expect_legible(tab, ".lock[aria-pressed=true] svg")
     tab.click("[role=tab]:nth-child(2)")
     expect_legible(tab, ".whole[aria-pressed=true] > *")
+    tab.click("[role=treeitem][aria-expanded]")
+    expect_legible(tab, "[role=treeitem][aria-selected=true] :is(.needs, .heading, .heading > span)")
 
 
 CHECKS = [expect_suggestion_marked, expect_shapes_filled, expect_states_differ, expect_pressed_buttons_legible]

@@ -17,6 +17,10 @@ h2 { margin: 0; font-size: 1.4rem; }
 .seats span { width: 10px; height: 10px; border: 1px solid color-mix(in srgb, var(--tone) 55%, transparent); border-radius: 50%; }
 .seats .joins { background: var(--tone); }
 
+@media (forced-colors: active) {
+  .seats .joins { background: CanvasText; }
+}
+
 ul { display: grid; gap: 0.2rem; margin: 0; padding: 0; font-size: 0.85rem; line-height: 1.35; list-style: none; }
 li { display: flex; gap: 0.5rem; margin: 0; }
 li b { flex: none; }

@@ -6,3 +6,7 @@
 @media print {
   .lock { display: none; }
 }
+
+@media (forced-colors: active) {
+  .lock[aria-pressed="true"] { color: HighlightText; }
+}

@@ -11,3 +11,8 @@
 
 form { padding: 1.1rem; }
 .arranging { --gap: 0.2rem; padding-top: 0.8rem; border-top: 1px solid var(--rule); }
+
+@media (forced-colors: active) {
+  .whole[aria-pressed="true"] { background: Highlight; }
+  .whole small { color: inherit; }
+}

@@ -19,7 +19,8 @@
 .accord-split { color: var(--gold); }
 .accord-split .sign { background: var(--gold-soft); }
 
-.picture { display: grid; grid-template-columns: minmax(0, 1fr); flex: none; align-content: end; width: 10.5rem; height: 5rem; }
+/* A contrast theme would take away the fills that the pictures are made of. */
+.picture { forced-color-adjust: none; display: grid; grid-template-columns: minmax(0, 1fr); flex: none; align-content: end; width: 10.5rem; height: 5rem; }
 
 .bench { display: flex; flex-flow: row wrap; gap: 0 2px; justify-content: center; align-items: end; }
 .bench::after {

@@ -38,3 +38,9 @@
   .view-and-lock { position: relative; }
   .view.settled + .view-lock { position: absolute; inset: -6px -1px auto auto; display: grid; width: 0.85rem; height: 0.85rem; background: var(--sheet); }
 }
+
+/* A contrast theme takes away shadows and fills, so a marked view is drawn in reverse. */
+@media (forced-colors: active) {
+  .view.marked { forced-color-adjust: none; border-color: ButtonText; outline-color: Highlight; background: ButtonText; box-shadow: none; color: ButtonFace; }
+  .view.changed::after { inset: -5px -5px auto auto; width: 13px; height: 13px; border-color: Canvas; background: CanvasText; }
+}
