@@ -27,7 +27,7 @@ It opens on three examples. For your own, choose **Appeals**, then **New appeal*
    **Split the counts** looks for views on which the counts disagree. **Join** gives a judge a
    colleague's views.
 
-Ctrl+Z undoes a change, and in a text field only the typing there. Appeals are kept in the browser,
+Ctrl+Z undoes a change, and in a text field it undoes typing. Appeals are kept in the browser,
 and **Share** makes a link, a file or a printout.
 
 ## Joining a colleague
@@ -67,6 +67,10 @@ A view that can't move, because the point is conceded or the judge was written t
 ## Limits
 
 - An appeal has up to 9 judges and 100 issues, nested 8 deep.
+- Ctrl+Z in a text field can undo typing in another.
+- Typing through an input method takes several steps of Undo.
+- Just-changed views can print upside down, unless they're printed from **Views and counts**.
+- The site has to be served at the top of its address, and not in a folder.
 - A printed table has the judges' names at the top of each sheet, unless one is so long that it takes a
   quarter of the sheet. With nine judges, that's a name of about 100 letters.
 - A browser that crashes or is killed can lose its last minute of saves.
@@ -181,9 +185,10 @@ short of running out of stack. Nothing else is proved about panics, and nothing 
   have more than nine judges. An add or a move that's refused does nothing. That moving a judge to another
   seat keeps the same judges, in the order asked for, is only tested.
 - Adding, changing or deleting an appeal leaves the other appeals as they were.
-- **A save writes the records of just the appeals that it changed, and what's listed for an appeal depends
-  on no other's record.** That each record goes under a key of its own in the browser is only tested. Two
-  tabs that add at once draw their ids at random, and would draw the same about once in four billion times.
+- Each appeal is saved as a record. **A change makes records for just the appeals that it changed, and
+  every record's appeal is listed as it was saved, whatever the other records hold.** That the page reads
+  and writes the browser's keys by those two rules is only tested. Two tabs that add at once draw their
+  ids at random, and would draw the same about once in four billion times.
 - A change is refused just when the saved appeal is no longer the version that the change began from.
   That the page names the right version is only tested.
 - No appeal is deleted without a yes in a dialog. This one rests on Stet's experimental model of a page.
@@ -215,7 +220,8 @@ These are only tested:
   verdict, the report and each Apply are read back on 24 random appeals, and the way shown on 12 with
   settled views, as well as on the examples. Joins are read back on the examples and on random appeals.
 
-To check it all, run `stet prove --thorough` and `stet test --thorough --scripts`.
+To check it all, run `stet prove --thorough` and `stet test --thorough --scripts`. The scripts in test/
+need Python 3 and Chromium.
 
 ## Stet's parts
 
