@@ -102,6 +102,7 @@ A view that can't move, because the point is conceded or the judge was written t
   off, and a pillar's tooltip and a screen reader still give its part and result.
 - In a high contrast theme, a suggestion's views are drawn in reverse, and the bench and the courthouse keep
   their own colors.
+- A copy of an appeal adds "(copy)" to the respondent's name.
 - Parties with one name are marked as appellant and respondent. If two judges have one name, each
   judge's seat is shown.
 - Each appeal has its own 200 steps of Undo, which last until the page is reloaded or another tab changes
