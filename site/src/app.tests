@@ -1,8 +1,9 @@
 import random
 import test_tabs { BrowserTab, css, open_tab }
-import ./helpers { from_docket, have_join, rows, said, winners }
+import ./helpers {
+  expect_views_with, from_docket, have_join, link_to, open_appeal, rows, said, winners,
+}
 import ./rules/appeal { Appeal, Judge }
-import ./rules/exchange { to_link_code }
 import ./rules/helpers as problems
 import ./rules/outline { Issue }
 import ./rules/report { report_on }
@@ -37,8 +38,7 @@ test "the paper color fills the window below a short tab" {
 }
 
 test "nine judges' table needs no scrolling on a laptop, or on paper" {
-  tab = open_tab("/")
-  from_docket(tab, "Vance")
+  tab = open_appeal("Vance")
   expect not tab.overflows_horizontally(css(".tally"))
   tab.resize(720, 1000)
   tab.set_printing(true)
@@ -76,7 +76,7 @@ fn largest_appeal() -> Appeal {
 
 test "the largest appeal is shown whole, and can be reversed, split and joined in" {
   set_time_limit(240s)
-  tab = open_tab("/#appeal={to_link_code(largest_appeal())}")
+  tab = open_tab(link_to(largest_appeal()))
   expect rows(tab).size == 100 and winners(tab) == ["Large wins", "Large wins"]
   tab.click("Apply for Larger, judge by judge")
   expect winners(tab)[0] == "Larger wins"
@@ -163,7 +163,7 @@ test "on any appeal, the page shows the rules' answers and each Apply keeps its 
   set_time_limit(480s)
   for seed in 0..24 {
     appeal = random_appeal(seed)
-    tab = open_tab("/#appeal={to_link_code(appeal)}", browser: "reader {seed}")
+    tab = open_tab(link_to(appeal), browser: "reader {seed}")
     expect_table(tab, appeal)
     expect_verdict(tab, appeal)
     expect_report(tab, appeal)
@@ -184,19 +184,12 @@ test "on any appeal, the page shows the rules' answers and each Apply keeps its 
   }
 }
 
-fn expect_views_with(tab: BrowserTab, class: Str, cells: [Cell]) {
-  expect tab.count(css(".view.{class}")) == cells.size
-  for cell in cells {
-    expect tab.count(css("#view-{cell.judge}-{cell.point}.{class}")) == 1
-  }
-}
-
 test "whatever is settled, each card marks and applies the way that it shows" {
   set_time_limit(480s)
   for seed in 0..12 {
     settled = problems.some_settled(problems.random_problem(u64(seed), 24), u64(seed))
     appeal = Appeal { ..random_appeal(seed), settled }
-    tab = open_tab("/#appeal={to_link_code(appeal)}", browser: "settler {seed}")
+    tab = open_tab(link_to(appeal), browser: "settler {seed}")
     expect_views_with(tab, "settled", settled.keys())
     expect_table(tab, appeal)
     expect_report(tab, appeal)
@@ -237,7 +230,7 @@ test "whatever is settled, a join changes the views that it says, and one Undo t
       changed.push(own)
     }
 
-    tab = open_tab("/#appeal={to_link_code(before)}", browser: "joiner {seed}")
+    tab = open_tab(link_to(before), browser: "joiner {seed}")
     have_join(tab, "J{judge}", "J{colleague}")
     expect said(tab).contains("which changed {changed.size} view") == (changed.size > 0)
     expect_views_with(tab, "changed", changed)

@@ -1,9 +1,10 @@
 import json
 import random
 import test_tabs { BrowserTab, css, open_blank_tab, open_tab, role, wait }
-import ./helpers { case_name, from_docket, rows, said, save_elsewhere, view_of, winners }
+import ./helpers {
+  case_name, from_docket, link_to, open_appeal, rows, said, save_elsewhere, view_of, winners,
+}
 import ./rules/docket { Entry, to_json }
-import ./rules/exchange { to_link_code }
 import ./rules/records { Record, Records, lay_over }
 
 with test_tabs
@@ -39,8 +40,7 @@ test "the docket lists the examples, and flags those that are split" {
 }
 
 test "a reload keeps the views and the open appeal" {
-  tab = open_tab("/")
-  from_docket(tab, "Marsh")
+  tab = open_appeal("Marsh")
   tab.click(view_of(1, 2))
   before = rows(tab)
   tab.reload()
@@ -267,7 +267,7 @@ test "appeals that were all saved under one key open in order, and can be change
   other = open_tab("/")
   earlier.entries[0].appeal.views[Cell { judge: 5, point: 2 }] = :yes
   save_elsewhere(other, 0, earlier.entries[0].appeal, is_heard: false)
-  other.visit("/#appeal={to_link_code(against_ferries("Boyd"))}")
+  other.visit(link_to(against_ferries("Boyd")))
   from_docket(other, "Vance")
   expect is_stored(other, "cellist")
   delete_open(other)
@@ -290,7 +290,7 @@ test "when storage is full, the page says so and goes on working" {
 test "opening a link doesn't hide that the saved appeals couldn't be read" {
   tab = open_blank_tab()
   tab.store(:local, "docket", "not a docket")
-  tab.visit("/#appeal={to_link_code(Appeal.blank())}")
+  tab.visit(link_to(Appeal.blank()))
   expect tab.count(role(:alert), showing: "couldn’t be read") == 1
 }
 
@@ -303,29 +303,34 @@ test "the page goes on saying that changes aren't saved, for as long as they are
   expect tab.count(role(:alert), showing: "saved") == 1
 }
 
-type Save = edit_view | new_appeal | copy_appeal | delete_appeal | open_link
+type Save = edit_view | rename_party | new_appeal | copy_appeal | delete_appeal | open_link
 
-fn save_by(tab: BrowserTab, save: Save) {
+// Saves from the open appeal. A party that's renamed, or that comes by link, is called `appellant`.
+fn save_by(tab: BrowserTab, save: Save, appellant: Str) {
   match save {
     :edit_view => tab.click(view_of(1, 2))
+    :rename_party => {
+      tab.click("Parties and judges")
+      tab.type(css("#appellant"), appellant)
+    }
     :new_appeal => from_docket(tab, "New appeal")
     :copy_appeal => from_docket(tab, "Make a copy")
     :delete_appeal => delete_open(tab)
-    :open_link => tab.visit("/#appeal={to_link_code(Appeal.blank())}")
+    :open_link => tab.visit(link_to(Appeal { ..Appeal.blank(), appellant }))
   }
 }
 
 type Trouble = no_trouble | unreadable | full | full_at_first | full_while_another_saved
 
 test "after any save and any trouble, the page warns just when something isn't kept" {
-  set_time_limit(120s)
+  set_time_limit(240s)
   for trouble in Trouble.all {
     for save in Save.all {
       tab = open_blank_tab(browser: "{trouble.name} {save.name}")
       if trouble == :unreadable { tab.store(:local, "docket", "not a docket") }
       tab.visit("/")
       tab.set_storage_full(trouble is :full | :full_at_first | :full_while_another_saved)
-      save_by(tab, save)
+      save_by(tab, save, "Ames")
       if trouble == :full_while_another_saved { save_elsewhere(tab, 0, examples.ferry()) }
 
       // The toasts go by themselves, which leaves only the notice of a failed save to dismiss.
@@ -337,8 +342,9 @@ test "after any save and any trouble, the page warns just when something isn't k
       is_kept = is_stored(tab, `"Ng"`)
 
       // A change to Okafor that's still waiting mustn't replace the other tab's version.
-      is_outrun = trouble == :full_while_another_saved and save is :edit_view | :delete_appeal
-      expect is_kept == not (trouble == :full or (is_outrun and save == :edit_view))
+      is_edit = save is :edit_view | :rename_party
+      is_outrun = trouble == :full_while_another_saved and (is_edit or save == :delete_appeal)
+      expect is_kept == not (trouble == :full or (is_outrun and is_edit))
       expect not is_outrun or stored_docket(tab).entries[0].appeal == examples.ferry()
       expect tab.count(role(:alert), showing: "aren’t being saved") == Int(not is_kept or is_outrun)
       expect tab.count(role(:alert), showing: "couldn’t be read") == Int(trouble == :unreadable)
@@ -347,22 +353,12 @@ test "after any save and any trouble, the page warns just when something isn't k
   }
 }
 
-// Saves from the open appeal, and returns the names that should then be listed for this tab's part.
-fn save_as(tab: BrowserTab, save: Save, word: Str) -> List<Text> {
-  name = case_name(tab)
+// The names to list after a save, given the open appeal's name before it and after it.
+fn names_left_by(save: Save, before: Str, after: Str) -> List<Text> {
   match save {
-    :edit_view => {
-      tab.click("Parties and judges")
-      tab.type(css("#appellant"), word)
-    }
-    :open_link => tab.visit("/#appeal={to_link_code(Appeal { ..Appeal.blank(), appellant: word })}")
-    else => save_by(tab, save)
-  }
-
-  match save {
-    :edit_view => [case_name(tab)]
+    :edit_view | :rename_party => [after]
     :delete_appeal => []
-    else => [name, case_name(tab)]
+    :new_appeal | :copy_appeal | :open_link => [before, after]
   }
 }
 
@@ -371,8 +367,11 @@ fn save_as(tab: BrowserTab, save: Save, word: Str) -> List<Text> {
 // writes.
 test "whatever two tabs save at the same moment, both saves are kept and no other appeal changes" {
   set_time_limit(480s)
+
+  // The list of appeals shows a party's new name, but wouldn't show a changed view.
+  saves = Save.all.filter(save => save != :edit_view)
   for has_saved in [false, true] {
-    for (first, second) in Save.all.flat_map(one => Save.all.map(other => (one, other))) {
+    for (first, second) in saves.flat_map(one => saves.map(other => (one, other))) {
       tabs = [1, 2].map(
         number => open_blank_tab(browser: "{has_saved} {first.name} {second.name} {number}")
       )
@@ -383,8 +382,11 @@ test "whatever two tabs save at the same moment, both saves are kept and no othe
 
       from_docket(tabs[1], "Marsh")
       before = storage_of(tabs[0])
-      wanted = save_as(tabs[0], first, "Ames") + save_as(tabs[1], second, "Boyd")
+      save_by(tabs[0], first, "Ames")
+      save_by(tabs[1], second, "Boyd")
       (after, shown) = (storage_of(tabs[0]), case_name(tabs[1]))
+      wanted = names_left_by(first, "Okafor v. Harbor Ferries", case_name(tabs[0]))
+        + names_left_by(second, "Marsh v. Lindqvist", shown)
       for key in before.keys() + after.keys() {
         if after.get(key) != before.get(key) {
           tabs[1].store(:local, key, tabs[0].stored(:local, key))

@@ -1,14 +1,7 @@
 import test_tabs { BrowserTab, css, open_tab }
-import ../helpers { case_name, enter_views, from_docket, rows, view_of, winners }
+import ../helpers { case_name, enter_views, from_docket, open_appeal, rows, view_of, winners }
 
 with test_tabs
-
-fn seating(case: Str) -> BrowserTab {
-  tab = open_tab("/")
-  from_docket(tab, case)
-  tab.click("Parties and judges")
-  tab
-}
 
 test "a new appeal is named, argued and split from nothing" {
   tab = open_tab("/")
@@ -27,7 +20,7 @@ test "a new appeal is named, argued and split from nothing" {
 }
 
 test "parties or judges with the same name can be told apart" {
-  tab = seating("Marsh")
+  tab = open_appeal("Marsh", stage: :bench)
   tab.type(css("#respondent"), "Marsh")
   tab.type("Name of judge 3", "Gill")
   tab.click("Views and counts")
@@ -39,7 +32,7 @@ test "parties or judges with the same name can be told apart" {
 }
 
 test "a new judge is undecided, and raises the majority" {
-  tab = seating("Marsh")
+  tab = open_appeal("Marsh", stage: :bench)
   tab.click("Add a judge")
   expect tab.is_focused("Name of judge 4")
   expect tab.texts(css(".seats-note"))
@@ -48,7 +41,7 @@ test "a new judge is undecided, and raises the majority" {
 }
 
 test "a judge leaves with their views, and a double click removes only one" {
-  tab = seating("Marsh")
+  tab = open_appeal("Marsh", stage: :bench)
   tab.double_click("Remove Ferro")
   tab.click("Views and counts")
   expect rows(tab)[0] == "1 Their emails formed a contract Yes No Open 1–1 Open 1–1"
@@ -56,7 +49,7 @@ test "a judge leaves with their views, and a double click removes only one" {
 }
 
 test "a bench has from one to nine judges" {
-  tab = seating("Vance")
+  tab = open_appeal("Vance", stage: :bench)
   expect tab.is_disabled("Add a judge")
   from_docket(tab, "Marsh")
   tab.click("Remove Ferro")
@@ -65,7 +58,7 @@ test "a bench has from one to nine judges" {
 }
 
 test "a judge who changes seats keeps their views" {
-  tab = seating("Marsh")
+  tab = open_appeal("Marsh", stage: :bench)
   tab.press_in("Move Haddad", "space")
   for key in ["up", "up", "space"] { tab.press(key) }
   tab.click("Views and counts")
@@ -74,7 +67,7 @@ test "a judge who changes seats keeps their views" {
 }
 
 test "clearing the views leaves no winner and no opinion, until it's undone" {
-  tab = seating("Okafor")
+  tab = open_appeal("Okafor", stage: :bench)
   tab.click("Clear all views")
   tab.click("Views and counts")
   expect winners(tab) == ["No winner", "No winner"] and tab.count(css(".opinion")) == 0

@@ -1,12 +1,11 @@
 import test_tabs { BrowserTab, css, open_tab, role }
 import ../examples
 import ../helpers {
-  from_docket, have_join, join_button, lock_of, open_example, rows, said, save_elsewhere,
-  settle_judge, view_of, winners,
+  expect_views_with, from_docket, have_join, join_button, link_to, lock_of, open_appeal, rows, said,
+  save_elsewhere, settle_judge, view_of, winners,
 }
 import ../rules/appeal { Appeal, Judge }
 import ../rules/drafting { Place, add_point }
-import ../rules/exchange { to_link_code }
 import ../rules/views { Cell }
 
 with test_tabs
@@ -21,10 +20,7 @@ fn colleagues(tab: BrowserTab, judge: Str) -> List<Text> {
 // One judge's views, from the top of the table.
 fn column(tab: BrowserTab, judge: Int) -> Text { tab.texts(css("[id^=view-{judge}-]")).join(" ") }
 
-fn expect_highlighted(tab: BrowserTab, judge: Int, points: [Int]) {
-  expect tab.count(css(".view.changed")) == points.size
-  for point in points { expect tab.count(css("#view-{judge}-{point}.changed")) == 1 }
-}
+fn cells_of(judge: Int, points: [Int]) -> List<Cell> { points.map(point => Cell { judge, point }) }
 
 test "Dunne joins Abara, which is one step for Undo and Redo" {
   tab = open_tab("/")
@@ -33,7 +29,7 @@ test "Dunne joins Abara, which is one step for Undo and Redo" {
   have_join(tab, "Dunne", "Abara")
   expect said(tab) == "Dunne joined Abara, which changed 2 views."
   expect column(tab, 4) == "Yes Yes No Yes Yes No"
-  expect_highlighted(tab, 4, [4, 7])
+  expect_views_with(tab, "changed", cells_of(4, [4, 7]))
   expect winners(tab) == ["Okafor wins", "Okafor wins"]
   expect rows(tab)[8].ends_with("Yes 3–2 Yes 3 of 3")
   expect tab.is_visible("No line of reasoning commands a majority")
@@ -50,7 +46,7 @@ test "Brandt joins Eze, and the view that becomes undecided is counted and highl
   have_join(tab, "Brandt", "Eze")
   expect said(tab) == "Brandt joined Eze, which changed 3 views."
   expect column(tab, 2) == "No Yes ? Yes No No"
-  expect_highlighted(tab, 2, [2, 5, 9])
+  expect_views_with(tab, "changed", cells_of(2, [2, 5, 9]))
   expect rows(tab)[3].ends_with("No 0–3 No 0–3") and rows(tab)[8].ends_with("No 1–4 Yes 3 of 3")
   expect winners(tab) == ["Harbor Ferries wins", "Okafor wins"]
   expect tab.texts(css(".to-by_judge :is(h3, .ways span)"))
@@ -58,7 +54,7 @@ test "Brandt joins Eze, and the view that becomes undecided is counted and highl
 }
 
 test "Gill joins Ferro by keyboard alone, and isn't tied to Ferro afterward" {
-  tab = open_example("Marsh")
+  tab = open_appeal("Marsh")
   tab.focus("Views and counts")
   for _ in 0..8 {
     if not tab.is_focused(join_button("Gill")) { tab.press("tab") }
@@ -77,12 +73,12 @@ test "Gill joins Ferro by keyboard alone, and isn't tied to Ferro afterward" {
 }
 
 test "Kerr already agrees with Ito, which leaves Undo and Redo as they were" {
-  tab = open_example("Vance")
+  tab = open_appeal("Vance")
   before = rows(tab)
   have_join(tab, "Kerr", "Ito")
   expect said(tab) == "Kerr already agrees with Ito."
   expect rows(tab) == before and tab.is_disabled("Undo")
-  expect_highlighted(tab, 3, [])
+  expect_views_with(tab, "changed", [])
 
   tab.click(view_of(9, 2))
   tab.click("Undo")
@@ -91,7 +87,7 @@ test "Kerr already agrees with Ito, which leaves Undo and Redo as they were" {
 }
 
 test "Ito joins Quinn, and is undecided wherever Quinn is" {
-  tab = open_example("Vance")
+  tab = open_appeal("Vance")
   have_join(tab, "Ito", "Quinn")
   expect said(tab) == "Ito joined Quinn, which changed 4 views."
   expect column(tab, 1) == "No ? ? ?"
@@ -101,7 +97,7 @@ test "Ito joins Quinn, and is undecided wherever Quinn is" {
 }
 
 test "a join leaves the views that are set aside under a heading" {
-  tab = open_example("Marsh")
+  tab = open_appeal("Marsh")
   tab.click("Edit the outline")
   tab.click(css("[role=treeitem]", showing: "Delivering in June"))
   tab.click("Add a part")
@@ -114,7 +110,7 @@ test "a join leaves the views that are set aside under a heading" {
 }
 
 test "a lone judge has nobody to join, and a new judge can join them" {
-  tab = open_example("Marsh")
+  tab = open_appeal("Marsh")
   for button in ["Parties and judges", "Remove Haddad", "Remove Gill", "Views and counts"] {
     tab.click(button)
   }
@@ -136,12 +132,12 @@ test "a join leaves the judge's settled views, and says that the two still diffe
   expect said(tab)
     == "Brandt joined Eze, which changed 2 views. Brandt still differs on 1 settled view."
   expect column(tab, 2) == "No Yes Yes Yes No No"
-  expect_highlighted(tab, 2, [2, 9])
+  expect_views_with(tab, "changed", cells_of(2, [2, 9]))
   expect tab.count(css("[id^=view-2-].settled")) == 2
 }
 
 test "a judge who differs only on settled views isn't said to agree, and there's no step to undo" {
-  tab = open_example("Marsh")
+  tab = open_appeal("Marsh")
   settle_judge(tab, "Gill")
   have_join(tab, "Gill", "Ferro")
   expect said(tab) == "Gill can’t join Ferro, since they differ only where Gill’s view is settled."
@@ -156,7 +152,7 @@ test "colleagues are listed by seat, and told apart as in the table" {
     Judge { id: 2, name: "" },
     Judge { id: 1, name: "Ng" },
   ]
-  tab = open_tab("/#appeal={to_link_code(Appeal { ..examples.contract(), bench })}")
+  tab = open_tab(link_to(Appeal { ..examples.contract(), bench }))
   expect colleagues(tab, "Judge 2 (seat 2)") == ["Ng (seat 1)", "Ng (seat 3)"]
   have_join(tab, "Judge 2 (seat 2)", "Ng (seat 1)")
   expect said(tab) == "Judge 2 (seat 2) joined Ng (seat 1), which changed 2 views."
@@ -173,7 +169,7 @@ test "a join that comes after another tab's unseen change isn't made, or announc
     have_join(tab, judge, colleague)
     expect said(tab).contains("changed in another tab") and not tab.has_text(css(".toasts"), judge)
     expect column(tab, 1) == "Yes Yes Yes Yes" and column(tab, 3) == "Yes No Yes Yes"
-    expect_highlighted(tab, 1, [])
+    expect_views_with(tab, "changed", [])
   }
 }
 
@@ -204,7 +200,7 @@ test "a double click on a colleague doesn't reach the views and locks under the 
 test "a join from far down a long outline leaves the table where it was" {
   var appeal = examples.contract()
   for _ in 0..24 { _ = add_point(edit appeal, Place { parent: 1 }) }
-  tab = open_tab("/#appeal={to_link_code(appeal)}")
+  tab = open_tab(link_to(appeal))
   tab.resize(1280, 1000)
   tab.focus(join_button("Ferro"))
   tab.scroll_by(css(".tally"), 0, 300)
@@ -215,7 +211,7 @@ test "a join from far down a long outline leaves the table where it was" {
 }
 
 test "nine judges who can join fit a window 1280 wide, and neither button nor menu is printed" {
-  tab = open_example("Vance")
+  tab = open_appeal("Vance")
   tab.resize(1280, 800)
   expect not tab.overflows_horizontally(css("html, .tally"))
   tab.click(join_button("Quinn"))

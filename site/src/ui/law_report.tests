@@ -1,5 +1,5 @@
 import test_tabs { BrowserTab, css, open_tab }
-import ../helpers { enter_views, from_docket, view_of, winners }
+import ../helpers { enter_views, open_appeal, view_of, winners }
 
 with test_tabs
 
@@ -87,8 +87,7 @@ test "both counts can agree without any reasoning that commands a majority" {
 }
 
 test "the headline can name the appellant, and says how many judges that takes" {
-  tab = open_tab("/")
-  from_docket(tab, "Vance")
+  tab = open_appeal("Vance")
   expect tab.is_visible("Reasoning for Vance commands a majority")
   expect tab.has_text(css(".report > header p"), "the same 5 of 9 judges hold")
   expect bylines(tab)[..2] == ["Majority opinion", "Ito, Joshi, Kerr, Lund and Moss, for Vance"]
@@ -96,8 +95,7 @@ test "the headline can name the appellant, and says how many judges that takes" 
 }
 
 test "with no winner by judge, opinions are separate, and the respondent's can be pieced together" {
-  tab = open_tab("/")
-  from_docket(tab, "Marsh")
+  tab = open_appeal("Marsh")
   tab.click("Edit the outline")
   tab.type(css("#rule"), "Any one of its parts")
   tab.click("Views and counts")

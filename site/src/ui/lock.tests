@@ -1,5 +1,7 @@
 import test_tabs { BrowserTab, css, open_tab }
-import ../helpers { enter_views, from_docket, lock_of, open_example, rows, settle_judge, view_of }
+import ../helpers {
+  copied_link, enter_views, from_docket, lock_of, open_appeal, rows, settle_judge, view_of,
+}
 
 with test_tabs
 
@@ -8,7 +10,7 @@ fn settled_count(tab: BrowserTab) -> Int { tab.count(css(".view.settled")) }
 fn results(tab: BrowserTab) -> List<Text> { rows(tab) + tab.texts(css(".verdict, .report")) }
 
 test "a view is settled and unsettled by its lock or by S, and a screen reader says so" {
-  tab = open_example("Marsh")
+  tab = open_appeal("Marsh")
   name = "Gill on 2 Delivering in June broke it"
   tab.click("Settle {name}")
   expect tab.name_of(css(".view.settled")) == "{name}: No, settled"
@@ -44,7 +46,7 @@ test "a judge, a point and everything are each one step, and change no count or 
 }
 
 test "a click or a key leaves a settled view alone and says why, and typing moves on" {
-  tab = open_example("Marsh")
+  tab = open_appeal("Marsh")
   for name in ["Gill", "Haddad"] { settle_judge(tab, name) }
   tab.click(view_of(2, 3))
   expect tab.texts(view_of(2, 3)) == ["No"]
@@ -62,7 +64,7 @@ test "an undecided view that's settled stays undecided" {
 }
 
 test "clearing leaves the settled views" {
-  tab = open_example("Marsh")
+  tab = open_appeal("Marsh")
   for name in ["Gill", "Haddad"] { settle_judge(tab, name) }
   tab.click("Parties and judges")
   tab.click("Clear all views")
@@ -73,7 +75,7 @@ test "clearing leaves the settled views" {
 }
 
 test "on paper, just the settled views have a lock" {
-  tab = open_example("Marsh")
+  tab = open_appeal("Marsh")
   tab.click(lock_of(2, 3))
   tab.set_printing(true)
   expect tab.is_visible(lock_of(2, 3)) and not tab.is_visible(lock_of(2, 2))
@@ -111,8 +113,7 @@ test "a mark follows its view through edits, a reload, a link, a file and a copy
   expect_only_dunne_settled(tab)
 
   for button in ["Share", "Copy a link", "Save a file", "Close"] { tab.click(button) }
-  (_, code) = (tab.copied() else "").cut('#')
-  expect_only_dunne_settled(open_tab("/#{code else ""}", browser: "by link"))
+  expect_only_dunne_settled(open_tab(copied_link(tab), browser: "by link"))
   other = open_tab("/", browser: "by file")
   other.add_file("sent.json", "application/json", tab.downloads()[0].body)
   other.click("Share")

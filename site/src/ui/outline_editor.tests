@@ -1,27 +1,19 @@
 import random
 import test_tabs { BrowserTab, css, open_tab, role }
-import ../helpers { enter_views, from_docket, rows, view_of, winners }
+import ../helpers { enter_views, link_to, open_appeal, rows, view_of, winners }
 import ../rules/appeal { Appeal }
-import ../rules/exchange { to_link_code }
 import ../rules/helpers as problems
 
 with test_tabs
 
 const wording_field = "#wording"
 
-fn editing(case: Str) -> BrowserTab {
-  tab = open_tab("/")
-  from_docket(tab, case)
-  tab.click("Edit the outline")
-  tab
-}
-
 fn issues(tab: BrowserTab) -> List<Text> { tab.texts(role(:treeitem)) }
 
 fn issue(words: Str) -> Text { css("[role=treeitem]", showing: words) }
 
 test "an outline is typed in with Enter between the points" {
-  tab = editing("Marsh")
+  tab = open_appeal("Marsh", stage: :outline)
   tab.click(issue("Their emails"))
   tab.press_in(css(wording_field), "enter")
   expect tab.is_focused(css(wording_field)) and tab.value(css(wording_field)) == ""
@@ -36,14 +28,14 @@ test "an outline is typed in with Enter between the points" {
 }
 
 test "a run of typing is undone in one step" {
-  tab = editing("Marsh")
+  tab = open_appeal("Marsh", stage: :outline)
   tab.type(css(wording_field), "Marsh recovers")
   tab.click("Undo")
   expect tab.value(css(wording_field)) == "Lindqvist is liable" and tab.is_disabled("Undo")
 }
 
 test "changing what a heading needs changes both counts" {
-  tab = editing("Okafor")
+  tab = open_appeal("Okafor", stage: :outline)
   tab.click(issue("The waiver"))
   expect tab.value(css("#rule")) == "2"
   tab.type(css("#rule"), "All of its parts")
@@ -56,7 +48,7 @@ test "changing what a heading needs changes both counts" {
 }
 
 test "deleting a heading takes its parts, and Undo brings back their views" {
-  tab = editing("Okafor")
+  tab = open_appeal("Okafor", stage: :outline)
   tab.click(issue("It breached"))
   tab.click("Delete")
   expect issues(tab).size == 5 and winners(tab) == ["Okafor wins", "Okafor wins"]
@@ -65,7 +57,7 @@ test "deleting a heading takes its parts, and Undo brings back their views" {
 }
 
 test "a heading that's left with too few parts needs all of them" {
-  tab = editing("Okafor")
+  tab = open_appeal("Okafor", stage: :outline)
   for words in ["fine print", "no other way"] {
     tab.click(issue(words))
     tab.click("Delete")
@@ -76,7 +68,7 @@ test "a heading that's left with too few parts needs all of them" {
 }
 
 test "a heading that's short of parts keeps its number, and says so, until it's told to need all" {
-  tab = editing("Okafor")
+  tab = open_appeal("Okafor", stage: :outline)
   for words in ["fine print", "no other way"] {
     tab.click(issue(words))
     tab.click("Delete")
@@ -97,7 +89,7 @@ test "a heading that's short of parts keeps its number, and says so, until it's 
 }
 
 test "the buttons move an issue in every direction that it can go" {
-  tab = editing("Marsh")
+  tab = open_appeal("Marsh", stage: :outline)
   tab.click(issue("Delivering"))
   expect tab.is_disabled("Move down") and tab.is_disabled("Move out of its heading")
   tab.click("Make it a part of the one above")
@@ -109,13 +101,13 @@ test "the buttons move an issue in every direction that it can go" {
 }
 
 test "an issue is dragged onto another to become its part" {
-  tab = editing("Okafor")
+  tab = open_appeal("Okafor", stage: :outline)
   tab.drag(issue("public policy"), issue("It breached"))
   expect issues(tab)[4] == "2.3 It offends public policy"
 }
 
 test "an appeal can be cut down to one point, and built up again" {
-  tab = editing("Marsh")
+  tab = open_appeal("Marsh", stage: :outline)
   for words in ["Their emails", "Delivering"] {
     tab.click(issue(words))
     tab.click("Delete")
@@ -132,14 +124,14 @@ test "an appeal can be cut down to one point, and built up again" {
 }
 
 test "nesting too deep is refused with a reason" {
-  tab = editing("Marsh")
+  tab = open_appeal("Marsh", stage: :outline)
   for _ in 0..9 { tab.click("Add a part") }
   expect issues(tab).size == 10
   expect tab.is_visible("An outline can have 100 issues, nested 8 deep.")
 }
 
 test "Enter goes on to a point that has no words yet, before it adds another" {
-  tab = editing("New appeal")
+  tab = open_appeal("New appeal", stage: :outline)
   for words in ["Ng wins", "First", "Second"] {
     tab.type(css(wording_field), words)
     tab.press("enter")
@@ -151,7 +143,7 @@ test "Enter goes on to a point that has no words yet, before it adds another" {
 fn selected_name(tab: BrowserTab) -> Text { tab.texts(css("form h2")).join("") }
 
 test "Enter stays under the heading that's being filled in" {
-  tab = editing("New appeal")
+  tab = open_appeal("New appeal", stage: :outline)
   tab.press_in(css(wording_field), "enter")
   tab.type(css(wording_field), "Negligence")
   tab.click("Add a part")
@@ -173,7 +165,7 @@ test "Enter stays under the heading that's being filled in" {
 }
 
 test "Enter on a heading's last part adds one, though the next heading is untitled" {
-  tab = editing("Okafor")
+  tab = open_appeal("Okafor", stage: :outline)
   tab.click(issue("The waiver"))
   tab.type(css(wording_field), "")
   for _ in 0..2 {
@@ -200,7 +192,7 @@ test "in any outline, Enter goes to an untitled line in its heading, or else act
       if rng.below(3) > 0 { drafting.retitle(edit appeal, line.id, "") }
     }
 
-    tab = open_tab("/#appeal={to_link_code(appeal)}", browser: "drafter {seed}")
+    tab = open_tab(link_to(appeal), browser: "drafter {seed}")
     tab.click("Edit the outline")
     (lines, before) = (appeal.outline.lines(), issues(tab))
     for at, line in lines {

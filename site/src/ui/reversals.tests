@@ -1,10 +1,9 @@
 import test_tabs { BrowserTab, css, open_tab }
 import ../examples
 import ../helpers {
-  enter_views, from_docket, open_example, save_elsewhere, settle_judge, view_of, winners,
+  enter_views, from_docket, link_to, open_appeal, save_elsewhere, settle_judge, view_of, winners,
 }
 import ../rules/appeal { Judge }
-import ../rules/exchange { to_link_code }
 import ../rules/outline { Issue }
 
 with test_tabs
@@ -91,8 +90,7 @@ test "counts that agree can be split" {
 }
 
 test "a suggestion warns when it would split the counts, or leave the other one open" {
-  tab = open_tab("/")
-  from_docket(tab, "Vance")
+  tab = open_appeal("Vance")
   expect tab.texts(css(".to-by_judge small")) == ["The counts would then split."]
   tab.click("Apply for City of Alder, judge by judge")
   expect winners(tab) == ["City of Alder wins", "Vance wins"]
@@ -110,7 +108,7 @@ test "a suggestion warns when it would split the counts, or leave the other one 
 }
 
 test "a card says when the settled views keep its side from the count, and has no Apply" {
-  tab = open_example("Marsh")
+  tab = open_appeal("Marsh")
   for name in ["Gill", "Haddad"] { settle_judge(tab, name) }
   expect tab.texts(css(".to-by_judge")) == ["The settled views keep Marsh from the count by judge"]
   expect tab.count(css(".to-by_judge button")) == 0
@@ -180,7 +178,7 @@ test "settling a judge leaves the ways that don't need them" {
 
 test "above 20 ways a card offers 20, and a conceded point is in none of them" {
   set_time_limit(120s)
-  tab = open_example("Vance")
+  tab = open_appeal("Vance")
   sizes: List<Text> = [
     "2 views would give City of Alder the count by judge",
     "2 views would give City of Alder the count by issue",
@@ -194,7 +192,7 @@ test "above 20 ways a card offers 20, and a conceded point is in none of them" {
 }
 
 test "a settled undecided view is in no way, and the line on the counts follows the way" {
-  tab = open_example("Marsh")
+  tab = open_appeal("Marsh")
   enter_views(tab, view_of(2, 3), "u")
   tab.press_in(view_of(2, 3), "s")
   expect winners(tab) == ["No winner", "Marsh wins"]
@@ -251,7 +249,7 @@ test "nine undecided judges on 99 points have many ways, until five of them are 
   parts = List.filled_by(99, at => Issue { id: at + 2, title: "" })
   outline = Issue { id: 1, title: "", rule: :at_least(50), parts }
   bench = List.filled_by(9, seat => Judge { id: seat + 1, name: "" })
-  tab = open_tab("/#appeal={to_link_code(Appeal { ..Appeal.blank(), outline, bench })}")
+  tab = open_tab(link_to(Appeal { ..Appeal.blank(), outline, bench }))
   expect tab.texts(css(".suggestion h3 b:first-child")) == List<Text>.filled(4, "250 views")
   expect counters(tab) == List<Text>.filled(4, "Way 1 of 20+")
   for seat in 1..=5 { tab.click(css(".tally th:nth-child({seat + 1}) .lock")) }
@@ -264,7 +262,7 @@ test "nine undecided judges on 99 points have many ways, until five of them are 
 }
 
 test "a split leaves a conceded point alone" {
-  tab = open_example("Vance")
+  tab = open_appeal("Vance")
   tab.click("Settle every view on 1 Vance has standing to challenge it")
   conceded = tab.texts(css(".view.settled"))
   tab.click("Split the counts")
@@ -272,7 +270,7 @@ test "a split leaves a conceded point alone" {
 }
 
 test "on a large bench, a search that finds no split changes nothing and says only that" {
-  tab = open_example("Vance")
+  tab = open_appeal("Vance")
   for name in ["Ito", "Joshi", "Kerr", "Lund", "Moss"] { settle_judge(tab, name) }
   before = tab.texts(css(".view"))
   tab.click("Split the counts")
@@ -282,7 +280,7 @@ test "on a large bench, a search that finds no split changes nothing and says on
 }
 
 test "a small appeal is split by the fewest unsettled views, or the page says that none would" {
-  tab = open_example("Marsh")
+  tab = open_appeal("Marsh")
   enter_views(tab, view_of(1, 2), "ynynnn")
   tab.click("Split the counts")
   expect tab.is_visible("The counts split") and tab.count(css(".view.changed")) == 2
@@ -298,7 +296,7 @@ test "a small appeal is split by the fewest unsettled views, or the page says th
 }
 
 test "the settled views aren't blamed where no views could split the counts" {
-  tab = open_example("Marsh")
+  tab = open_appeal("Marsh")
   settle_judge(tab, "Ferro")
   for button in ["Parties and judges", "Remove Gill", "Views and counts"] { tab.click(button) }
   expect offer(tab) == ["No views can split the counts here. That takes at least three judges."]

@@ -1,17 +1,15 @@
 import test_tabs { css, open_tab, role }
 import ../examples
-import ../helpers { case_name, from_docket, rows, view_of }
+import ../helpers { case_name, copied_link, link_to, link_with, open_appeal, rows, view_of }
 
 with test_tabs
 
 test "a link opens the same appeal in another browser, and adds it only once" {
-  tab = open_tab("/")
-  from_docket(tab, "Marsh")
+  tab = open_appeal("Marsh")
   tab.click(view_of(2, 3))
   tab.click("Share")
   tab.click("Copy a link")
-  (_, code) = (tab.copied() else "").cut('#')
-  address = "/#{code else ""}"
+  address = copied_link(tab)
   tab.click("Close")
 
   other = open_tab(address, browser: "student")
@@ -33,14 +31,14 @@ test "ids from a link stay apart, however large or negative they are" {
     .replace(`"id":3,"name"`, `"id":-1,"name"`)
     .replace(`"judge":3,`, `"judge":-1,`)
   appeal = exchange.from_file(text) else panic("it's a sound appeal")
-  tab = open_tab("/#appeal={exchange.to_link_code(appeal)}")
+  tab = open_tab(link_to(appeal))
   tab.click(view_of(9007199254740993, 2))
   tab.reload()
   expect rows(tab)[0] == "1 Their emails formed a contract No Yes No No 1–2 No 1–2"
 }
 
 test "a damaged link is explained, and changes nothing" {
-  tab = open_tab("/#appeal=eyJhcHBl")
+  tab = open_tab(link_with("eyJhcHBl"))
   expect tab.has_text(css(".toast"), "damaged or cut short")
   expect case_name(tab) == "Okafor v. Harbor Ferries"
 }

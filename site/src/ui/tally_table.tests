@@ -1,9 +1,8 @@
 import test_tabs { BrowserTab, css, open_tab }
 import ../examples
-import ../helpers { rows, view_of }
+import ../helpers { link_to, rows, view_of }
 import ../rules/appeal { Appeal, Judge }
 import ../rules/drafting { Place, add_point }
-import ../rules/exchange { to_link_code }
 import ../rules/views { Cell }
 
 with test_tabs
@@ -69,7 +68,7 @@ const surnames: List<Text> = [
 
 // An A4 sheet is about this wide inside its margins, and a Letter one is a little wider.
 fn on_paper(appeal: Appeal) -> BrowserTab {
-  tab = open_tab("/#appeal={to_link_code(appeal)}")
+  tab = open_tab(link_to(appeal))
   tab.resize(716, 1000)
   tab.set_printing(true)
   tab
@@ -131,7 +130,7 @@ fn focus_shows(tab: BrowserTab) -> Bool {
 }
 
 test "in a narrow window, the left arrow doesn't put the focus behind the issues" {
-  tab = open_tab("/#appeal={to_link_code(examples.busker())}")
+  tab = open_tab(link_to(examples.busker()))
   tab.resize(360, 740)
   tab.focus(view_of(9, 2))
   for _ in 0..6 { tab.press("left") }
@@ -141,7 +140,7 @@ test "in a narrow window, the left arrow doesn't put the focus behind the issues
 test "at any width and depth, the view that the keys reach is in sight" {
   set_time_limit(120s)
   for appeal in shapes().filter(each => each.bench[0].name == "Satterfield0") {
-    tab = open_tab("/#appeal={to_link_code(appeal)}")
+    tab = open_tab(link_to(appeal))
     for width in [360, 660] {
       tab.resize(width, 400)
       tab.focus(view_of(1, 2))
@@ -161,7 +160,7 @@ test "in a long outline, the up arrow doesn't put the focus under the judges' na
   set_time_limit(120s)
   var appeal = examples.contract()
   for _ in 0..24 { _ = add_point(edit appeal, Place { parent: 1 }) }
-  tab = open_tab("/#appeal={to_link_code(appeal)}")
+  tab = open_tab(link_to(appeal))
   tab.resize(1280, 600)
   tab.focus(view_of(1, 27))
   for _ in 0..25 {

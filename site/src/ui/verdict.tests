@@ -1,7 +1,6 @@
 import test_tabs { BoundingBox, BrowserTab, css, open_tab, role }
-import ../helpers { enter_views, view_of, winners }
+import ../helpers { enter_views, link_to, view_of, winners }
 import ../rules/appeal { Appeal }
-import ../rules/exchange { to_link_code }
 import ../rules/outline { Issue }
 import ../rules/views { Cell, Views, record }
 
@@ -73,7 +72,7 @@ fn with_parts(count: Int, side: Side?, appellant: Str = "Ames") -> BrowserTab {
 
   outline = Issue { id: 1, title: "The appeal succeeds", parts }
   appeal = Appeal { ..Appeal.blank(), appellant, respondent: "Harbor Ferries", outline, views }
-  open_tab("/#appeal={to_link_code(appeal)}")
+  open_tab(link_to(appeal))
 }
 
 test "26 pillars leave the winner's name clear" {
