@@ -88,12 +88,10 @@ test "the largest appeal is shown whole, and can be reversed, split and joined i
   expect said(tab) == "Judge 9 joined Judge 1, which changed {tab.count(css(".changed"))} views."
 }
 
-// The proofs stop at the rules, so these read back what the page makes of them. The judges sit in
-// the reverse of their ids' order, so that a seat can't pass for an id.
-fn random_appeal(seed: Int) -> Appeal {
+// The proofs stop at the rules, so the tests from here on read back what the page makes of them.
+fn random_appeal(seed: Int, settles: Bool = false) -> Appeal {
   it = problems.random_problem(u64(seed), 24)
-  bench = it.judges.reversed().map(id => Judge { id, name: "J{id}" })
-  Appeal { appellant: "Ames", respondent: "Rao", outline: it.outline, bench, views: it.views }
+  it.as_appeal(settled: if settles { problems.some_settled(it, u64(seed)) } else { Set() })
 }
 
 fn party(side: Side) -> Str {
@@ -187,10 +185,9 @@ test "on any appeal, the page shows the rules' answers and each Apply keeps its 
 test "whatever is settled, each card marks and applies the way that it shows" {
   set_time_limit(480s)
   for seed in 0..12 {
-    settled = problems.some_settled(problems.random_problem(u64(seed), 24), u64(seed))
-    appeal = Appeal { ..random_appeal(seed), settled }
+    appeal = random_appeal(seed, settles: true)
     tab = open_tab(link_to(appeal), browser: "settler {seed}")
-    expect_views_with(tab, "settled", settled.keys())
+    expect_views_with(tab, "settled", appeal.settled.keys())
     expect_table(tab, appeal)
     expect_report(tab, appeal)
 
@@ -217,9 +214,8 @@ test "whatever is settled, each card marks and applies the way that it shows" {
 test "whatever is settled, a join changes the views that it says, and one Undo takes it back" {
   set_time_limit(480s)
   for seed in 0..12 {
-    settled = problems.some_settled(problems.random_problem(u64(seed), 24), u64(seed))
-    before = Appeal { ..random_appeal(seed), settled }
-    judges = before.judges()
+    before = random_appeal(seed, settles: true)
+    (judges, settled) = (before.judges(), before.settled)
     if judges.size == 1 { continue }
     (judge, colleague) = (judges[seed % judges.size], judges[(seed + 1) % judges.size])
     var after = copy before, changed = List<Cell>()

@@ -13,10 +13,7 @@ import ./rules/split { changed_cells }
 import ./rules/typing { Field, wipes_text }
 import ./rules/views { Cell, Side, Views }
 
-live saved = saved_docket(
-  Docket.of([examples.ferry(), examples.contract(), examples.busker()]),
-  on.outside_change: notice_outside_change(),
-)
+live saved = saved_docket(examples.starting_docket(), on.outside_change: notice_outside_change())
 
 // Each tab has its own appeal open, and starts on the one that was opened last.
 live last_opened = storage.slot("last-opened", 0)

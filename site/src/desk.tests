@@ -249,7 +249,7 @@ fn against_ferries(appellant: Str) -> Appeal {
 fn appellants(tab: BrowserTab) -> List<Text> { listed(tab).map(name => Text(name.cut(' ').0)) }
 
 test "appeals that were all saved under one key open in order, and can be changed and deleted" {
-  var earlier = example_docket()
+  var earlier = examples.starting_docket()
   earlier.remove(1)
   edit okafor = earlier.entries[0].appeal
   settling.toggle(edit okafor, settling.views_of_judge(okafor, 3))
@@ -376,7 +376,10 @@ test "whatever two tabs save at the same moment, both saves are kept and no othe
         number => open_blank_tab(browser: "{has_saved} {first.name} {second.name} {number}")
       )
       for tab in tabs {
-        if has_saved { tab.store(:local, "docket", to_json(example_docket())) }
+        if has_saved {
+          tab.store(:local, "docket", to_json(examples.starting_docket()))
+        }
+
         tab.visit("/")
       }
 
@@ -427,10 +430,6 @@ fn Model.leave(edit self, versions: Versions) {
   @made[@shown().id] = versions
 }
 
-fn example_docket() -> Docket {
-  Docket.of([examples.ferry(), examples.contract(), examples.busker()])
-}
-
 fn stored_docket(tab: BrowserTab) -> Docket {
   var records = Records()
   for key, text in storage_of(tab) {
@@ -438,7 +437,7 @@ fn stored_docket(tab: BrowserTab) -> Docket {
     records[id] = json.try_decode<Record>(text else "") else panic("the page wrote this")
   }
 
-  lay_over(example_docket(), records)
+  lay_over(examples.starting_docket(), records)
 }
 
 type Step =
@@ -502,7 +501,7 @@ fn take_step(tab: BrowserTab, edit model: Model, step: Step, word: Str, pick: In
       _ = model.made.swap_remove(model.shown().id)
     }
     :storage_cleared => {
-      model.docket = example_docket()
+      model.docket = examples.starting_docket()
       clear_storage(tab)
     }
   }
@@ -512,7 +511,7 @@ test "whatever is done, here or elsewhere, Undo steps through the open appeal's 
   set_time_limit(120s)
   steps = Step.all.list() + [Step.retitle, :retitle, :undo, :undo, :add].list()
   for seed in 0..4 {
-    var rng = random.new(u64(seed)), model = Model { docket: example_docket() }
+    var rng = random.new(u64(seed)), model = Model { docket: examples.starting_docket() }
     tab = open_tab("/", browser: "writer {seed}")
     tab.click("Parties and judges")
     for count in 0..40 {

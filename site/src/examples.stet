@@ -1,7 +1,10 @@
 // The appeals that a new docket starts with. Their parties and judges are made up.
 import ./rules/appeal { Appeal, Judge }
+import ./rules/docket { Docket }
 import ./rules/outline { Issue, Rule }
 import ./rules/views { Cell, Views }
+
+pub fn starting_docket() -> Docket { Docket.of([ferry(), contract(), busker()]) }
 
 // The counts disagree, and every kind of heading is used.
 pub fn ferry() -> Appeal {

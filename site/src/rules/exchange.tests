@@ -6,25 +6,17 @@ import ./helpers { random_problem, some_settled }
 fn expect_round_trip(seed: u64, words: Str) {
   it = random_problem(seed, 24)
 
-  // Now and then the outline is nested too deep, and then a file that has it has to be refused.
-  if it.outline.lines().any(line => line.depth > 8) {
+  // A file whose outline is nested too deep has to be refused.
+  if it.is_too_deep() {
     blank = Appeal.blank()
     text = to_file(blank).replace(to_json(blank.outline), to_json(it.outline))
     expect from_file(text) is none
     return
   }
 
-  bench = it.judges.map(id => Judge { id, name: words })
-  appeal = Appeal {
-    appellant: words,
-    respondent: "",
-    facts: words,
-    outline: it.outline,
-    bench,
-    views: it.views,
-    settled: some_settled(it, seed),
-  }
-
+  plain = it.as_appeal(settled: some_settled(it, seed))
+  bench = plain.bench.map(judge => Judge { ..judge, name: words })
+  appeal = Appeal { ..plain, appellant: words, respondent: "", facts: words, bench }
   expect from_link_code(to_link_code(appeal)) == appeal
 }
 

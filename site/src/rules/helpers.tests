@@ -1,5 +1,6 @@
 // Small appeals for the tests of the rules.
 import random
+import ./appeal { Appeal, Judge }
 import ./outline { Issue, Rule }
 import ./views { Cell, Settled, Side, Views }
 
@@ -59,6 +60,16 @@ fn random_issue(edit rng: random.Rng, edit next_id: Int, point_count: Int) -> Is
 
 pub fn Problem.cells(self) -> List<Cell> {
   @judges.flat_map(judge => @outline.points().map(id => Cell { judge, point: id }))
+}
+
+// Now and then a random outline is nested deeper than an appeal's may be.
+pub fn Problem.is_too_deep(self) -> Bool { @outline.lines().any(line => line.depth > 8) }
+
+// Ames v. Rao, before judges called J1, J2 and so on. They sit in the reverse of their ids' order,
+// so that a seat can't pass for an id.
+pub fn Problem.as_appeal(self, settled: Settled = Settled()) -> Appeal {
+  bench = @judges.reversed().map(id => Judge { id, name: "J{id}" })
+  Appeal { appellant: "Ames", respondent: "Rao", outline: @outline, bench, views: @views, settled }
 }
 
 // None, a few, half or most of a problem's views.

@@ -21,17 +21,14 @@ test "views that are set aside are neither taken nor counted, even if they're se
 
 test "a join is the same as setting each of the judge's views by hand" (seed: u64, pair: (u8, u8)) {
   it = random_problem(seed, 40)
-
-  // A drawn outline can be deeper than any appeal's may be.
-  if it.outline.lines().any(line => line.depth > max_depth) {
+  if it.is_too_deep() {
     expect Outline.of(it.outline) is none
     return
   }
 
-  bench = it.judges.map(id => Judge { id, name: "" })
-  settled = some_settled(it, seed)
-  before = Appeal { ..Appeal.blank(), outline: it.outline, bench, views: it.views, settled }
-  (judge, colleague) = (it.judges[Int(pair.0) % bench.size], it.judges[Int(pair.1) % bench.size])
+  before = it.as_appeal(settled: some_settled(it, seed))
+  size = it.judges.size
+  (judge, colleague) = (it.judges[Int(pair.0) % size], it.judges[Int(pair.1) % size])
   var joined = copy before, by_hand = copy before, refused = 0
   for point in it.outline.points() {
     (own, wanted) = (Cell { judge, point }, it.views.get(Cell { judge: colleague, point }))

@@ -3,7 +3,7 @@ import ../examples
 fn named(appellant: Str) -> Record { :kept(Appeal { ..Appeal.blank(), appellant }) }
 
 test "the first appeals keep their order, and the added ones follow in the order of their ids" {
-  var first = Docket.of([examples.ferry(), examples.contract(), examples.busker()])
+  var first = examples.starting_docket()
   first.entries.reverse()
   var records = Records()
   records[100] = named("Boyd")

@@ -1,7 +1,6 @@
 import random
 import test_tabs { BrowserTab, css, open_tab, role }
 import ../helpers { enter_views, link_to, open_appeal, rows, view_of, winners }
-import ../rules/appeal { Appeal }
 import ../rules/helpers as problems
 
 with test_tabs
@@ -182,11 +181,7 @@ fn heading_of(number: Str) -> Str { number[..(number.find_last('.') else -1) + 1
 test "in any outline, Enter goes to an untitled line in its heading, or else acts as the first button" {
   set_time_limit(240s)
   for seed in 0..6 {
-    var appeal = Appeal {
-      ..Appeal.blank(),
-      outline: problems.random_problem(u64(seed), 5, judge_count: 1).outline,
-    }
-
+    var appeal = problems.random_problem(u64(seed), 5, judge_count: 1).as_appeal()
     var rng = random.new(u64(seed))
     for line in appeal.outline.lines() {
       if rng.below(3) > 0 { drafting.retitle(edit appeal, line.id, "") }
