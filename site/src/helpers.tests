@@ -1,9 +1,11 @@
 // Ways to read and work the page, for the page tests.
+import json
 import test_tabs { BrowserTab, css, open_tab, role }
+import ./examples
 import ./rules/appeal { Appeal }
-import ./rules/docket { to_json }
+import ./rules/docket { Docket, to_json }
 import ./rules/exchange { to_link_code }
-import ./rules/records { Record }
+import ./rules/records { Record, Records, lay_over }
 import ./rules/views { Cell }
 import ./ui/stage { Stage }
 
@@ -51,6 +53,18 @@ pub fn from_docket(tab: BrowserTab, words: Str) {
   tab.click(css("[role^=menuitem]", showing: words))
 }
 
+pub fn listed(tab: BrowserTab) -> List<Text> {
+  tab.click("Appeals")
+  names = tab.texts(role(:menuitemradio))
+  tab.press("escape")
+  names
+}
+
+pub fn delete_open(tab: BrowserTab) {
+  from_docket(tab, "Delete")
+  tab.click("Delete")
+}
+
 pub fn lock_of(judge: Int, point: Int) -> Text { css("#view-{judge}-{point} + .lock") }
 
 pub fn settle_judge(tab: BrowserTab, name: Str) { tab.click("Settle every view of {name}") }
@@ -70,4 +84,39 @@ pub fn said(tab: BrowserTab) -> Text {
 // Saves an appeal as another tab would. The examples' ids are 0, 1 and 2.
 pub fn save_elsewhere(tab: BrowserTab, id: Int, appeal: Appeal, is_heard: Bool = true) {
   tab.store(:local, "docket/{id}", to_json(Record.kept(appeal)), is_heard: is_heard)
+}
+
+pub fn storage_of(tab: BrowserTab) -> Map<Text, Text?> {
+  Map.of(tab.stored_keys(:local), key => (key, tab.stored(:local, key)))
+}
+
+pub fn clear_storage(tab: BrowserTab) {
+  for key in tab.stored_keys(:local) { tab.store(:local, key, none) }
+}
+
+pub fn stored_docket(tab: BrowserTab) -> Docket {
+  var records = Records()
+  for key, text in storage_of(tab) {
+    id = key.strip_prefix("docket/")?.to_int() else continue
+    records[id] = json.try_decode<Record>(text else "") else panic("the page wrote this")
+  }
+
+  lay_over(examples.starting_docket(), records)
+}
+
+pub type Save = edit_view | rename_party | new_appeal | copy_appeal | delete_appeal | open_link
+
+// Saves from the open appeal. A party that's renamed, or that comes by link, is called `appellant`.
+pub fn save_by(tab: BrowserTab, save: Save, appellant: Str) {
+  match save {
+    :edit_view => tab.click(view_of(1, 2))
+    :rename_party => {
+      tab.click("Parties and judges")
+      tab.type(css("#appellant"), appellant)
+    }
+    :new_appeal => from_docket(tab, "New appeal")
+    :copy_appeal => from_docket(tab, "Make a copy")
+    :delete_appeal => delete_open(tab)
+    :open_link => tab.visit(link_to(Appeal { ..Appeal.blank(), appellant }))
+  }
 }
