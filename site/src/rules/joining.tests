@@ -1,5 +1,5 @@
 import ../examples
-import ./appeal { Judge, Outline, max_depth }
+import ./appeal { Outline }
 import ./drafting { Place, add_point }
 import ./helpers { random_problem, some_settled }
 

@@ -1,4 +1,4 @@
-import test_tabs { BrowserTab, css, open_tab }
+import test_tabs { css, open_tab }
 import ../helpers { case_name, enter_views, from_docket, open_appeal, rows, view_of, winners }
 
 with test_tabs
