@@ -47,7 +47,7 @@ test "a new judge or point starts undecided, even if it takes an old id" {
     == Set.of([Cell { judge: 1, point: 2 }, Cell { judge: 3, point: 2 }])
 }
 
-test "a file's stray views aren't inherited either" {
+test "a new judge or point doesn't inherit a file's stray views" {
   var appeal = examples.contract()
   appeal.views[Cell { judge: 4, point: 2 }] = :yes
   appeal.views[Cell { judge: 1, point: 4 }] = :yes
@@ -55,7 +55,7 @@ test "a file's stray views aren't inherited either" {
   expect appeal.views == examples.contract().views
 }
 
-test "nor are its stray marks" {
+test "a new judge or point isn't settled by a file's stray marks" {
   var appeal = examples.contract()
   appeal.settled = Set.of([Cell { judge: 4, point: 2 }, Cell { judge: 1, point: 4 }])
   expect add_judge(edit appeal) == 4 and add_point(edit appeal, Place { parent: 1 }) == 4

@@ -55,7 +55,11 @@ test "the ways are just the smallest sets that trying every set of changes finds
   expect_smallest_sets(random_problem(seed, 9), Set(), method, side)
 }
 
-test "so they are when some views are settled" (seed: u64, method: Method, side: Side) {
+test "with some views settled, the ways are just the smallest sets of unsettled views, each once" (
+  seed: u64,
+  method: Method,
+  side: Side,
+) {
   it = random_problem(seed, 12)
   expect_smallest_sets(it, some_settled(it, seed), method, side)
 }

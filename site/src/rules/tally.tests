@@ -11,7 +11,7 @@ test "the textbook paradox splits the counts" {
   expect is_split(it.outline, it.judges, it.views)
 }
 
-test "it splits the other way under a heading that needs any part" {
+test "the textbook paradox splits the other way under a heading that needs any part" {
   it = problem(heading(0, :any, [point(1), point(2)]), ["NN", "YN", "NY"])
   expect results(it) == [some(:yes), some(:no)]
 }

@@ -56,7 +56,7 @@ test "each of an open count's two suggestions marks its own views" {
   expect tab.attribute(css(".view.marked"), "id") == "view-1-2"
 }
 
-test "an open count can be settled for either side" {
+test "an open count has a suggestion for each side, and Apply gives it a winner" {
   tab = open_tab("/")
   enter_views(tab, view_of(1, 4), "u")
   expect tab.texts(css(".to-by_issue h3")) == [
