@@ -1,6 +1,8 @@
 // Undo and Redo. Random sessions of them are in undo_model.tests.
 import test_tabs { css, open_tab }
-import ./helpers { case_name, clear_storage, delete_open, from_docket, rows, view_of, winners }
+import ./helpers {
+  case_name, clear_storage, delete_open, from_docket, open_appeal, rows, view_of, winners,
+}
 
 with test_tabs
 
@@ -17,6 +19,20 @@ test "Undo and Redo step through changes, but not into another appeal" {
   expect winners(tab) == ["Okafor wins", "Okafor wins"]
   from_docket(tab, "Marsh")
   expect tab.is_disabled("Undo") and tab.is_disabled("Redo")
+}
+
+test "Undo takes back the last 200 changes, and no more" {
+  set_time_limit(240s)
+  tab = open_appeal("Marsh")
+  for _ in 0..201 { tab.click(view_of(1, 2)) }
+  expect tab.texts(view_of(1, 2)) == ["Yes"]
+  for _ in 0..200 {
+    expect tab.is_enabled("Undo")
+    tab.click("Undo")
+  }
+
+  expect tab.is_disabled("Undo") and tab.texts(view_of(1, 2)) == ["No"]
+  expect winners(tab) == ["Lindqvist wins", "Lindqvist wins"]
 }
 
 test "Undo can't put a deleted appeal in the place of another" {

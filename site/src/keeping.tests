@@ -86,6 +86,22 @@ test "an appeal that can't be read is reported and kept, and the others are stil
   expect tab.count(css("main .alert")) == 0
 }
 
+test "an appeal that turns up unreadable is reported at once, and until the page is reloaded" {
+  warning: List<Text> = [
+    "Some of the appeals saved in this browser couldn’t be read, so they’re missing or out of date.",
+  ]
+  tab = open_tab("/")
+  tab.press_in(view_of(1, 2), "n")
+  tab.store(:local, "docket/3", "not an appeal")
+  expect tab.texts(css("main .alert")) == warning
+  tab.press_in(view_of(2, 2), "n")
+  expect tab.texts(css("main .alert")) == warning
+  tab.reload()
+  expect tab.count(css("main .alert")) == 0
+  expect tab.texts(view_of(1, 2)) == ["No"] and tab.texts(view_of(2, 2)) == ["No"]
+  expect tab.stored(:local, "docket.unread/3") == "not an appeal"
+}
+
 test "if no appeal can be read, the page starts again from the examples, and writes over none" {
   tab = open_blank_tab()
   tab.store(:local, "docket/0", "not an appeal")

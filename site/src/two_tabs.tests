@@ -2,11 +2,12 @@
 import test_tabs { css, open_blank_tab, open_tab }
 import ./examples
 import ./helpers {
-  Save, case_name, delete_open, from_docket, listed, rows, save_by, save_elsewhere, storage_of,
-  view_of,
+  Save, case_name, delete_open, expect_views_with, from_docket, listed, open_appeal, rows, said,
+  save_by, save_elsewhere, storage_of, view_of, winners,
 }
 import ./rules/appeal { Appeal }
 import ./rules/docket { to_json }
+import ./rules/records { Record }
 
 with test_tabs
 
@@ -46,6 +47,30 @@ test "a tab that missed another's work on its appeal doesn't write over it" {
   tab.click(view_of(1, 2))
   tab.reload()
   expect case_name(tab) == "Okafor v. Strait Lines" and tab.texts(view_of(1, 2)) == ["No"]
+}
+
+test "a split that comes after another tab's unseen change isn't made, announced or highlighted" {
+  tab = open_appeal("Vance")
+  var theirs = Appeal { ..examples.contract(), appellant: "Ames", respondent: "Boyd" }
+  for cell in theirs.views.keys() { theirs.views[cell] = :yes }
+  save_elsewhere(tab, 2, theirs, is_heard: false)
+  tab.click("Split the counts")
+  expect said(tab) == "This appeal was changed in another tab, so your last change wasn’t made."
+  expect tab.count(css(".toast")) == 1 and tab.count(css("main .alert")) == 0
+  expect case_name(tab) == "Ames v. Boyd" and tab.texts(css(".view")) == List<Text>.filled(6, "Yes")
+  expect_views_with(tab, "changed", [])
+  expect tab.is_disabled("Undo")
+}
+
+test "a change to an appeal that another tab has just deleted brings it back, in its place" {
+  tab = open_appeal("Marsh")
+  tab.store(:local, "docket/1", to_json(Record.deleted), is_heard: false)
+  tab.click(view_of(2, 3))
+  expect tab.count(css(".toast, main .alert")) == 0
+  tab.reload()
+  expect listed(tab)
+    == ["Okafor v. Harbor Ferries Split", "Marsh v. Lindqvist", "Vance v. City of Alder"]
+  expect tab.texts(view_of(2, 3)) == ["?"] and winners(tab) == ["No winner", "Marsh wins"]
 }
 
 // Tabs that save at the same moment can't see each other's writes, and the later write to a key

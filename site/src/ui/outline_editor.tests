@@ -1,6 +1,7 @@
 import random
 import test_tabs { BrowserTab, css, open_tab, role }
-import ../helpers { enter_views, link_to, open_appeal, rows, view_of, winners }
+import ../helpers { enter_views, link_to, open_appeal, rows, said, view_of, winners }
+import ../rules/appeal { Appeal }
 import ../rules/helpers as problems
 
 with test_tabs
@@ -127,6 +128,18 @@ test "nesting too deep is refused with a reason" {
   for _ in 0..9 { tab.click("Add a part") }
   expect issues(tab).size == 10
   expect tab.is_visible("An outline can have 100 issues, nested 8 deep.")
+}
+
+test "a 101st issue is refused with a reason, and leaves nothing to undo" {
+  set_time_limit(120s)
+  parts = List.filled_by(99, at => problems.point(at + 2))
+  tab = open_tab(link_to(Appeal { ..Appeal.blank(), outline: problems.heading(1, :all, parts) }))
+  tab.click("Edit the outline")
+  tab.click("Add a part")
+  expect said(tab) == "An outline can have 100 issues, nested 8 deep."
+  expect tab.is_disabled("Undo")
+  tab.click("Views and counts")
+  expect tab.count(css(".issue-number")) == 99
 }
 
 test "Enter goes on to a point that has no words yet, before it adds another" {

@@ -1,6 +1,8 @@
 import test_tabs { css, open_tab, role }
 import ../examples
-import ../helpers { case_name, copied_link, link_to, link_with, open_appeal, rows, view_of }
+import ../helpers {
+  case_name, copied_link, from_docket, link_to, link_with, open_appeal, rows, view_of,
+}
 
 with test_tabs
 
@@ -64,4 +66,16 @@ test "a file is opened, unless it's something else" {
   expect tab.has_text(css(".toast"), "isn’t an appeal")
   tab.type(css("input[type=file]"), "ng.json")
   expect case_name(tab) == "Ng v. Lindqvist" and tab.count(role(:dialog)) == 0
+}
+
+// test/print_button.py checks that this is so by the time that the browser is asked to print.
+test "Print closes the dialog and turns to the views, and the page can be used afterward" {
+  tab = open_appeal("Vance", stage: :bench)
+  expect tab.texts(css(".seats-note")) == ["A majority is 5 of 9. The bench is full."]
+  tab.click("Share")
+  expect tab.count(role(:dialog)) == 1
+  tab.click("Print")
+  expect tab.count(role(:dialog)) == 0 and tab.is_visible(css(".tally"))
+  from_docket(tab, "Delete this one…")
+  expect tab.is_visible("Delete Vance v. City of Alder?")
 }
