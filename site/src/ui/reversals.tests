@@ -56,6 +56,16 @@ test "each of an open count's two suggestions marks its own views" {
   expect tab.attribute(css(".view.marked"), "id") == "view-1-2"
 }
 
+test "a card that turns to the other side keeps the focus, and points at its new views" {
+  tab = open_tab("/")
+  tab.click("Apply for Okafor, judge by judge")
+  tab.focus("Share")
+  tab.focus("Apply for Harbor Ferries, judge by judge")
+  tab.press("ctrl+z")
+  expect tab.is_focused("Apply for Okafor, judge by judge")
+  expect tab.attribute(css(".view.marked"), "id") == "view-3-4"
+}
+
 test "an open count has a suggestion for each side, and Apply gives it a winner" {
   tab = open_tab("/")
   enter_views(tab, view_of(1, 4), "u")

@@ -85,6 +85,21 @@ test "both counts are printed for nine judges with ordinary names" {
   expect right_edge(tab, ".tally th:last-child") <= right_edge(tab, ".tally")
 }
 
+test "from seven judges up, the suggestions go under the table, and short names print sideways" {
+  for (size, letters, is_sideways) in [(6, 28, false), (7, 28, true), (7, 29, false)] {
+    bench =
+      List.filled_by(size, seat => Judge { id: seat + 1, name: "{seat}".pad_end(letters, 'n') })
+    tab = on_paper(Appeal { ..examples.busker(), bench })
+
+    // A sideways name is one line across, and a name that wraps takes its column's width.
+    expect tab.bounding_boxes(css(".judge-name")).all(box => (box.width < 25.0) == is_sideways)
+    tab.set_printing(false)
+    tab.resize(1280, 800)
+    expect (tab.bounding_box(css(".reversals")).x < right_edge(tab, ".tally")) == (size == 7)
+    tab.close()
+  }
+}
+
 test "on paper, the last row's figures are on one line, clear of the edges of their boxes" {
   tab = on_paper(examples.ferry())
   for place in [1, 2] {
