@@ -20,8 +20,8 @@ live last_opened = storage.slot("last-opened", 0)
 var chosen_id = @last_opened.value
 
 pub live entries = @saved.value.entries
-pub live open_id = @saved.value.entry(@chosen_id).id
-pub live appeal = @saved.value.entry(@chosen_id).appeal
+pub live open_id = @saved.value.entry_or_first(@chosen_id).id
+pub live appeal = @saved.value.entry_or_first(@chosen_id).appeal
 pub live judges = @appeal.judges()
 pub live lines = @appeal.outline.lines()
 
@@ -137,7 +137,6 @@ pub fn open(id: Int) {
   @last_opened.set(id)
 }
 
-// Another tab may be adding an appeal at this moment, so each skips a random number of ids.
 pub fn add(added: Appeal) {
   skipped_ids = random_id(1 << 32)
   open(@saved.change(it => it.add(added, skipped_ids: skipped_ids)))

@@ -3,8 +3,9 @@ import json
 import test_tabs { BrowserTab, css, open_tab, role }
 import ./examples
 import ./rules/appeal { Appeal }
-import ./rules/docket { Docket, to_json }
+import ./rules/docket { Docket }
 import ./rules/exchange { to_link_code }
+import ./rules/json_text { to_json }
 import ./rules/records { Record, Records, lay_over }
 import ./rules/views { Cell }
 import ./ui/stage { Stage }

@@ -3,7 +3,8 @@
 import json
 import storage
 import widgets/toasts
-import ./rules/docket { Docket, to_json }
+import ./rules/docket { Docket }
+import ./rules/json_text { to_json }
 import ./rules/records { Record, Records, changed_records, lay_over }
 
 const first_key = "docket"
@@ -84,8 +85,8 @@ pub helper saved_docket(examples: Docket, on.outside_change) {
 
   fn save(id: Int, pending: Unsaved) {
     // A deleted appeal's words are erased from the old key too, which makes room for its record.
-    if pending.record is :deleted and @first.found is some(found) and found.entry(id).id == id {
-      @first.change(it => it.erase(id))
+    if pending.record is :deleted and @first.found is some(found) and found.find(id) is not none {
+      @first.change(it => it.blank_out(id))
     }
 
     text = to_json(pending.record)

@@ -6,7 +6,7 @@ import ./helpers {
   save_by, save_elsewhere, storage_of, view_of, winners,
 }
 import ./rules/appeal { Appeal }
-import ./rules/docket { to_json }
+import ./rules/json_text { to_json }
 import ./rules/records { Record }
 
 with test_tabs

@@ -12,7 +12,7 @@ with test_tabs
 data Versions { all: List<Appeal>, at: Int }
 data Model { docket: Docket, chosen: Int = 0, made: Map<Int, Versions> = Map() }
 
-fn Model.shown(self) -> Entry { @docket.entry(@chosen) }
+fn Model.shown(self) -> Entry { @docket.entry_or_first(@chosen) }
 
 // Undo and Redo reach the open appeal's own versions, unless someone else has changed it since.
 fn Model.versions(self) -> Versions {

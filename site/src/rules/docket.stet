@@ -14,13 +14,22 @@ pub fn Docket.of(appeals: [Appeal]) -> Docket {
   Docket { entries, next_id: appeals.size }
 }
 
-// The entry with this id, or the first if that one has gone.
-pub fn Docket.entry(self, id: Int) -> read Entry {
-  claim @entries.has(result) and (result.id == id) == @entries.any(entry => entry.id == id)
+pub fn Docket.find(self, id: Int) -> read Entry? {
+  claim (result is not none) == @entries.any(entry => entry.id == id)
+  claim if result is some(entry) { entry.id == id and @entries.has(entry) }
 
-  @entries.first_where(entry => entry.id == id) else @entries[0]
+  @entries.first_where(entry => entry.id == id)
 }
 
+// What a tab shows, though the appeal that it chose may have been deleted.
+pub fn Docket.entry_or_first(self, id: Int) -> read Entry {
+  claim @entries.has(result) and (result.id == id) == @entries.any(entry => entry.id == id)
+
+  @find(id) else @entries[0]
+}
+
+// Another tab may be adding an appeal at this moment, from the same `next_id`. So the page skips a
+// random number of ids, which keeps the two apart and still leaves ids in the order of adding.
 pub fn Docket.add(edit self, take appeal: Appeal, skipped_ids: Int = 0) -> Int {
   // It goes last, under an id of its own, and no appeal is written over.
   claim every entry in old @entries { entry.id != result }
@@ -45,21 +54,21 @@ pub fn Docket.revise(edit self, id: Int, was: Appeal, take now: Appeal) -> Bool 
       or (at < @entries.size and identical(@entries[at], entry))
   }
 
-  claim result == (old @entry(id).id != id or old @entry(id).appeal == was)
+  claim result == ((old self).find(id) is none or (old self).find(id)?.appeal == was)
   claim if result {
-    identical(@entry(id), Entry { id, appeal: old now })
+    identical(@find(id), some(Entry { id, appeal: old now }))
   } else {
     identical(self, old self)
   }
 
-  if @entry(id).id == id and @entry(id).appeal != was { return false }
+  if @find(id) is some(entry) and entry.appeal != was { return false }
   @put(id, now)
   true
 }
 
 // If another tab has just deleted the appeal, this brings it back, so that no edit is lost.
 fn Docket.put(edit self, id: Int, take appeal: Appeal) {
-  claim identical(@entry(id), Entry { id, appeal: old appeal })
+  claim identical(@find(id), some(Entry { id, appeal: old appeal }))
   claim every at, entry in old @entries {
     entry.id == id or (at < @entries.size and identical(@entries[at], entry))
   }
@@ -71,6 +80,7 @@ fn Docket.put(edit self, id: Int, take appeal: Appeal) {
   }
 }
 
+// Deletes an appeal. If it was the last, a blank one is added under a new id.
 pub fn Docket.remove(edit self, id: Int) {
   claim every entry in @entries { entry.id != id }
   claim if (old @entries).any(entry => entry.id != id) {
@@ -81,10 +91,8 @@ pub fn Docket.remove(edit self, id: Int) {
   @entries = @entries.filter(entry => entry.id != id)
 }
 
-// Leaves a blank appeal in this one's place.
-pub fn Docket.erase(edit self, id: Int) { @put(id, Appeal.blank()) }
-
-// An outline's depth is limited, so this can't fail on any of the page's own types.
-pub fn to_json<T: Json>(value: T) -> Text {
-  json.encode_deep(value) catch _ { panic("an outline is only a few levels deep") }
-}
+// Wipes an appeal's words, but keeps its id and its place. It's for the docket under the old key,
+// where a record already hides the appeal (keeping.stet). `remove` could add an appeal there that
+// nobody asked for, and would lose the place that this one returns to if a late edit brings it
+// back.
+pub fn Docket.blank_out(edit self, id: Int) { @put(id, Appeal.blank()) }

@@ -1,6 +1,7 @@
 import ../examples
 import ./drafting { Place, add_point }
 import ./exchange { from_link_code, to_link_code }
+import ./json_text { to_json }
 import ./records { Record }
 
 test "an appeal that's brought back after the storage was cleared isn't written over" {

@@ -2,7 +2,7 @@
 import codec
 import json
 import ./appeal { Appeal }
-import ./docket { to_json }
+import ./json_text { to_json }
 
 pub fn to_file(appeal: Appeal) -> Text { to_json(appeal) }
 

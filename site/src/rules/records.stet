@@ -60,6 +60,5 @@ fn record_of(docket: Docket, id: Int) -> Record {
   claim (result is :deleted) == docket.entries.all(entry => entry.id != id)
   claim if result is :kept(appeal) { docket.entries.has(Entry { id, appeal }) }
 
-  entry = docket.entry(id)
-  if entry.id == id { :kept(entry.appeal) } else { :deleted }
+  if docket.find(id) is some(entry) { :kept(entry.appeal) } else { :deleted }
 }
