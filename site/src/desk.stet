@@ -13,7 +13,11 @@ import ./rules/split { changed_cells }
 import ./rules/typing { Field, wipes_text }
 import ./rules/views { Cell, Side, Views }
 
-live saved = saved_docket(examples.starting_docket(), on.outside_change: notice_outside_change())
+live saved = saved_docket(
+  examples.starting_docket(),
+  on.outside_change: notice_outside_change(),
+  on.failure: toasts.show("Your changes couldn’t be saved on this device.", kind: :warning),
+)
 
 // Each tab has its own appeal open, and starts on the one that was opened last.
 live last_opened = storage.slot("last-opened", 0)

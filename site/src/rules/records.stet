@@ -10,26 +10,30 @@ pub Record is Json { is_saved = true }
 
 pub type Records = Map<Int, Record>
 
-// The docket that these records make of the one that the browser began with. Appeals that weren't
-// in that one follow it in the order of their ids, which is the order in which they were added.
-pub fn lay_over(first: Docket, records: Records) -> Docket {
+// The docket that these records make of the one under the old key, or else of the examples. Appeals
+// that weren't in that one follow it in the order of their ids, which is the order of adding.
+pub fn lay_over(old_or_examples: Docket, records: Records) -> Docket {
   // What's listed for an appeal depends on its own record, and on no other.
   claim every id, record in records {
     if record is :kept(appeal) { result.entries.has(Entry { id, appeal }) }
   }
 
-  claim every entry in first.entries { records.has(entry.id) or result.entries.has(entry) }
-  claim every entry in result.entries {
-    records.get(entry.id) == Record.kept(entry.appeal)
-      or (not records.has(entry.id) and (first.entries.has(entry) or result.entries.size == 1))
+  claim every entry in old_or_examples.entries {
+    records.has(entry.id) or result.entries.has(entry)
   }
 
-  added = records.keys().filter(id => first.entries.all(entry => entry.id != id)).sorted()
-  entries = first.entries.filter_map(entry => {
+  claim every entry in result.entries {
+    records.get(entry.id) == Record.kept(entry.appeal)
+      or (not records.has(entry.id)
+        and (old_or_examples.entries.has(entry) or result.entries.size == 1))
+  }
+
+  added = records.keys().filter(id => old_or_examples.entries.all(entry => entry.id != id)).sorted()
+  entries = old_or_examples.entries.filter_map(entry => {
     if records.has(entry.id) { kept_entry(records, entry.id) } else { entry }
   }) + added.filter_map(id => kept_entry(records, id))
 
-  next_id = max(first.next_id, (records.keys().max() else -1) + 1)
+  next_id = max(old_or_examples.next_id, (records.keys().max() else -1) + 1)
   if not entries.is_empty() { return Docket { entries, next_id } }
 
   // Two tabs have deleted the last two appeals at once, so neither left a blank one.
