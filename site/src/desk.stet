@@ -9,9 +9,8 @@ import ./rules/appeal { Appeal }
 import ./rules/docket { Docket }
 import ./rules/joining { Joining }
 import ./rules/settling
-import ./rules/split { changed_cells }
 import ./rules/typing { Field, wipes_text }
-import ./rules/views { Cell, Side, Views }
+import ./rules/views { Cell, Side, Views, newly_held }
 
 live saved = saved_docket(
   examples.starting_docket(),
@@ -102,8 +101,10 @@ pub fn set_view(cell: Cell, side: Side?) {
 
 pub fn toggle_settled(cells: [Cell]) { change(it => settling.toggle(edit it, cells)) }
 
+// Takes the views of a suggestion or a split. Neither makes a view undecided, so the newly held
+// views are all that it changes.
 pub fn adopt(views: Views) -> ignorable Bool {
-  changed = changed_cells(@appeal.views, views)
+  changed = newly_held(@appeal.views, views)
   is_made = change(it => it.views = copy views)
   if is_made { @just_changed = changed }
   is_made

@@ -6,10 +6,10 @@
 import ./meaning { only_one_side_wins, takes }
 import ./outline { Issue }
 import ./reversal { changed_views, fewest_changes, with_changes }
-import ./split_search { fewest_moves, is_small }
+import ./exact_split { fewest_moves, is_small }
 import ./suggestion { max_ways }
 import ./tally { Method, carries, is_split, majority, prevails }
-import ./views { Cell, Settled, Side, Views, holds, keeps_settled, record }
+import ./views { Cell, Settled, Side, Views, distance, holds, keeps_settled, newly_held, record }
 
 part split_lemmas
 
@@ -63,7 +63,7 @@ pub fn find_split(outline: Issue, judges: [Int], views: Views, settled: Settled)
   moves = try fewest_moves(outline, judges, views, settled)
   var found = copy views
   for move in moves { move_unsettled(edit found, [move.cell], move.side, settled) }
-  if not is_split(outline, judges, found) or changed_cells(views, found).size > moves.size {
+  if not is_split(outline, judges, found) or newly_held(views, found).size > moves.size {
     panic("the search's moves make a split")
   }
 
@@ -101,18 +101,14 @@ fn near_split(outline: Issue, judges: [Int], views: Views, settled: Settled) -> 
 
   splits =
     candidates(outline, judges, views, settled).filter(tried => is_split(outline, judges, tried))
-  splits.min_by(split => changed_cells(views, split).size)
+  splits.min_by(split => newly_held(views, split).size)
 }
 
-// No settled view moves. Nor is anyone's view taken away, so `changed_cells` has all the changes.
+// No settled view moves. Nor is anyone's view taken away, so `newly_held` has all the changes.
 spec fn is_allowed(settled: Settled, before: Views, after: Views) -> Bool {
   keeps_settled(settled, before, after) and every cell: Cell {
     if before.has(cell) { after.has(cell) }
   }
-}
-
-spec fn distance(before: Views, after: Views) -> Int {
-  after.keys().count(cell => after.get(cell) != before.get(cell))
 }
 
 fn candidates(outline: Issue, judges: [Int], views: Views, settled: Settled) -> List<Views> {
@@ -122,7 +118,7 @@ fn candidates(outline: Issue, judges: [Int], views: Views, settled: Settled) -> 
   // Reversing one count is often all that it takes, so each suggestion is tried.
   claim every side: Side {
     every method: Method {
-      every reversed in reversals(method, outline, side, judges, views, settled) {
+      every reversed in reversed_views(method, outline, side, judges, views, settled) {
         result.has(reversed)
       }
     }
@@ -130,8 +126,8 @@ fn candidates(outline: Issue, judges: [Int], views: Views, settled: Settled) -> 
 
   var tried = List<Views>()
   for side in Side.all {
-    tried.append(reversals(:by_judge, outline, side, judges, views, settled))
-    tried.append(reversals(:by_issue, outline, side, judges, views, settled))
+    tried.append(reversed_views(:by_judge, outline, side, judges, views, settled))
+    tried.append(reversed_views(:by_issue, outline, side, judges, views, settled))
     if staged_split(outline, side, judges, views, settled) is some(staged) {
       tried.push(without_needless_changes(staged, side, outline, judges, views))
     }
@@ -140,7 +136,7 @@ fn candidates(outline: Issue, judges: [Int], views: Views, settled: Settled) -> 
   tried
 }
 
-fn reversals(
+fn reversed_views(
   method: Method,
   outline: Issue,
   side: Side,
@@ -155,17 +151,6 @@ fn reversals(
     .map(way => with_changes(views, way, side))
 }
 
-// The views that `after` records differently from `before`.
-pub fn changed_cells(before: Views, after: Views) -> List<Cell> {
-  claim every cell: Cell {
-    result.has(cell) == (after.has(cell) and after.get(cell) != before.get(cell))
-  }
-
-  claim result.size == distance(before, after)
-
-  after.keys().filter(cell => after.get(cell) != before.get(cell))
-}
-
 // The most points that a side can need all at once, so that losing any one of them loses the issue.
 fn longest_line(issue: Issue, side: Side) -> List<Int> {
   claim always_limits_holdouts(result.size, issue, side)
@@ -175,10 +160,10 @@ fn longest_line(issue: Issue, side: Side) -> List<Int> {
   spec unranked = lines
   ranked = lines.sorted_by(line => -line.size)
   proof the_longest_lines_limit_holdouts(issue, side, unranked, ranked)
-  joined(ranked[..issue.parts_needed(side)])
+  end_to_end(ranked[..issue.parts_needed(side)])
 }
 
-fn joined(lines: [List<Int>]) -> List<Int> {
+fn end_to_end(lines: [List<Int>]) -> List<Int> {
   claim result.size == lines.sum(line => line.size)
 
   lines.flatten()
@@ -198,7 +183,7 @@ fn roomiest_line(issue: Issue, side: Side, room: Map<Int, Int>) -> List<Int>? {
 
   lines = issue.parts.filter_map(part => roomiest_line(part, side, room))
   if lines.size < issue.parts_needed(side) { return none }
-  joined(lines.sorted_by(line => -line.sum(point => room[point]))[..issue.parts_needed(side)])
+  end_to_end(lines.sorted_by(line => -line.sum(point => room[point]))[..issue.parts_needed(side)])
 }
 
 // For each point that a side can still win, how many judges could reject it all the same.
@@ -307,7 +292,7 @@ fn without_needless_changes(
   }
 
   var kept = copy split
-  for cell in changed_cells(original, split) {
+  for cell in newly_held(original, split) {
     side = split[cell]
     method: Method = if side == by_issue { :by_issue } else { :by_judge }
     record(edit kept, cell, original.get(cell))

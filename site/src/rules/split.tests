@@ -2,11 +2,11 @@ import ./helpers { Problem, fillings, heading, point, problem, random_problem, s
 
 // The search for a near split, which the page keeps for large appeals, is tried on small ones too.
 fn changes_to_split(it: Problem) -> Int? {
-  changed_cells(it.views, try near_split(it.outline, it.judges, it.views, Set())).size
+  newly_held(it.views, try near_split(it.outline, it.judges, it.views, Set())).size
 }
 
 fn fewest_to_split(it: Problem, settled: Settled) -> Int? {
-  changed_cells(it.views, try find_split(it.outline, it.judges, it.views, settled)).size
+  newly_held(it.views, try find_split(it.outline, it.judges, it.views, settled)).size
 }
 
 test "a bench that's one view from a split is split by one view" {
@@ -33,7 +33,7 @@ test "a split changes only views in the table, and none if it's there already" (
   it = random_problem(seed, 40)
   found = find_split(it.outline, it.judges, it.views, Set()) else return
   changed = it.cells().filter(cell => found.get(cell) != it.views.get(cell))
-  expect Set.of(changed_cells(it.views, found)) == Set.of(changed)
+  expect Set.of(newly_held(it.views, found)) == Set.of(changed)
   expect find_split(it.outline, it.judges, found, Set()) == found
 }
 
@@ -75,7 +75,7 @@ test "a split goes round a line that's conceded, and judges who can't move" {
   it = problem(outline, ["NNNYY", "NNNYY", "NNNYY", "NNNYY", "NNNYY", "NNNYY", "NNNYY"])
   settled = Set.of(it.cells().filter(cell => cell.point <= 3 or cell.judge <= 3))
   found = find_split(outline, it.judges, it.views, settled) else panic("there is a split")
-  expect changed_cells(it.views, found).size == 4
+  expect newly_held(it.views, found).size == 4
 }
 
 type SmallBench = Int where 3 <= it <= 5
@@ -126,7 +126,7 @@ test "with five judges and twelve points, neither a near split nor two changes d
   settled = some_settled(it, seed)
   fewest = fewest_to_split(it, settled)
   if near_split(it.outline, it.judges, it.views, settled) is some(near) {
-    expect fewest is some(count) and count <= changed_cells(it.views, near).size
+    expect fewest is some(count) and count <= newly_held(it.views, near).size
   }
 
   expect fewest_by_trying(it, settled, 2) == if (fewest else 3) <= 2 { fewest } else { none }

@@ -36,3 +36,19 @@ pub spec fn keeps_settled(settled: Settled, before: Views, after: Views) -> Bool
     if settled.has(cell) { after.get(cell) == before.get(cell) }
   }
 }
+
+// The views that `after` holds and `before` didn't. One that has become undecided isn't among them.
+pub fn newly_held(before: Views, after: Views) -> List<Cell> {
+  claim every cell: Cell {
+    result.has(cell) == (after.has(cell) and after.get(cell) != before.get(cell))
+  }
+
+  claim result.size == distance(before, after)
+
+  after.keys().filter(cell => after.get(cell) != before.get(cell))
+}
+
+// How many views differ, leaving out any that has become undecided.
+pub spec fn distance(before: Views, after: Views) -> Int {
+  after.keys().count(cell => after.get(cell) != before.get(cell))
+}

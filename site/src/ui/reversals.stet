@@ -5,10 +5,10 @@ import widgets/toasts
 import ../desk
 import ../rules/appeal { Appeal }
 import ../rules/outline { Line }
-import ../rules/split { can_split, changed_cells, find_split, is_ruled_out }
+import ../rules/split { can_split, find_split, is_ruled_out }
 import ../rules/suggestion { Suggestion, Way, suggestions }
 import ../rules/tally { Method }
-import ../rules/views { Cell, Side }
+import ../rules/views { Cell, Side, newly_held }
 import ../wording
 
 // The suggestion that has the pointer or the focus, whose views the table marks.
@@ -174,7 +174,7 @@ view SplitOffer() {
 fn split_the_counts() {
   views = find_split(desk.appeal.outline, desk.judges, desk.appeal.views, desk.appeal.settled)
     else return toasts.show("No split was found.")
-  count = changed_cells(desk.appeal.views, views).size
+  count = newly_held(desk.appeal.views, views).size
   if desk.adopt(views) {
     toasts.show("Changed {count.with_noun("view", "views")} to split the counts.")
   }

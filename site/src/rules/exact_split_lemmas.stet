@@ -1,4 +1,4 @@
-part of split_search
+part of exact_split
 
 // What the plans stand for partway through a heading.
 
@@ -14,18 +14,18 @@ spec fn score_so_far(
 
   other = division.side.opposite()
   Score {
-    bench: standing_after(heading, done, division.side, judges, views),
-    first: standing_after(heading, done, other, [division.first], views),
-    second: standing_after(heading, done, other, [division.second], views),
-    third: standing_after(heading, done, other, [division.third], views),
+    bench: progress_after(heading, done, division.side, judges, views),
+    first: progress_after(heading, done, other, [division.first], views),
+    second: progress_after(heading, done, other, [division.second], views),
+    third: progress_after(heading, done, other, [division.third], views),
   }
 }
 
-spec fn standing_after(heading: Issue, done: Int, side: Side, judges: [Int], views: Views) -> Int {
+spec fn progress_after(heading: Issue, done: Int, side: Side, judges: [Int], views: Views) -> Int {
   require not heading.is_point() and 0 <= done <= heading.parts.size
 
   taken = heading.parts[..done].count(part => takes(part, side, judges, views))
-  standing(taken, heading.parts_needed(side), heading.parts.size - done)
+  progress(taken, heading.parts_needed(side), heading.parts.size - done)
 }
 
 // Whether `longer` does at least as well as this plan would, followed by any of the options.

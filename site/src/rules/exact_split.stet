@@ -10,14 +10,14 @@ import ./reversal { changed_views }
 import ./tally { is_split, majority }
 import ./views { Cell, Settled, Side, Views, holds, keeps_settled }
 
-part split_search_lemmas
+part exact_split_lemmas
 
 // A Score has room for three holdouts, which is a majority of five.
-const max_judges = 5
-const max_points = 12
+const max_small_bench = 5
+const max_small_points = 12
 
 pub fn is_small(outline: Issue, judges: [Int]) -> Bool {
-  judges.size <= max_judges and outline.points().size <= max_points
+  judges.size <= max_small_bench and outline.points().size <= max_small_points
 }
 
 pub data Move { cell: Cell, side: Side }
@@ -99,7 +99,7 @@ fn plan_for_split(
 }
 
 fn divisions(judges: [Int]) -> List<Division> {
-  require 1 <= judges.size <= max_judges
+  require 1 <= judges.size <= max_small_bench
 
   // Whichever judges make up a majority, some division has all its holdouts among them.
   claim every side: Side {
@@ -298,15 +298,15 @@ fn follow(edit longer: Plans, score: Score, plan: [Move], options: Plans, needs:
 
 fn advanced(score: Score, gain: Score, needs: Needs) -> Score {
   Score {
-    bench: standing(score.bench + gain.bench, needs.to_take, needs.parts_left),
-    first: standing(score.first + gain.first, needs.to_reject, needs.parts_left),
-    second: standing(score.second + gain.second, needs.to_reject, needs.parts_left),
-    third: standing(score.third + gain.third, needs.to_reject, needs.parts_left),
+    bench: progress(score.bench + gain.bench, needs.to_take, needs.parts_left),
+    first: progress(score.first + gain.first, needs.to_reject, needs.parts_left),
+    second: progress(score.second + gain.second, needs.to_reject, needs.parts_left),
+    third: progress(score.third + gain.third, needs.to_reject, needs.parts_left),
   }
 }
 
 // Counts that are bound to end alike are made the same, which keeps the plans few. After the last
 // part, it's just whether the heading itself is won.
-fn standing(count: Int, needed: Size, parts_left: Size) -> Size {
+fn progress(count: Int, needed: Size, parts_left: Size) -> Size {
   if count + parts_left < needed { 0 } else if parts_left == 0 { 1 } else { min(count, needed) }
 }
