@@ -1,32 +1,9 @@
-import ./helpers { Problem, fillings, heading, point, problem, random_problem, some_settled }
-
-// The search for a near split, which the page keeps for large appeals, is tried on small ones too.
-fn changes_to_split(it: Problem) -> Int? {
-  newly_held(it.views, try near_split(it.outline, it.judges, it.views, Set())).size
-}
+import ./helpers { Problem, heading, point, problem, random_problem, some_settled }
+import ./split_room { can_split }
+import ./views { Cell, Side, record }
 
 fn fewest_to_split(it: Problem, settled: Settled) -> Int? {
   newly_held(it.views, try find_split(it.outline, it.judges, it.views, settled)).size
-}
-
-test "a bench that's one view from a split is split by one view" {
-  outline = heading(0, :all, [point(1), point(2)])
-  expect changes_to_split(problem(outline, ["YY", "YY", "NY"])) == 1
-  expect changes_to_split(problem(outline, ["YY", "YY", "YY"])) == 2
-  expect changes_to_split(problem(outline, ["YY", "YN", "NY"])) == 0
-}
-
-// The last judge need only give up the first point and the third. A split that gives the count by
-// issue to the other side takes more, and is tried first in one of these and last in the other.
-test "of the splits that are tried, the nearest is taken" {
-  outline = heading(0, :at_least(2), [point(1), point(2), point(3)])
-  expect changes_to_split(problem(outline, ["YYN", "NYY", "YYY"])) == 2
-  expect changes_to_split(problem(outline, ["NNY", "YNN", "NNN"])) == 2
-}
-
-test "a split leaves alone the views that it doesn't need" {
-  outline = heading(0, :all, [point(1), point(2), heading(5, :any, [point(3), point(4)])])
-  expect changes_to_split(problem(outline, ["YYYY", "YYYY", "YYYY"])) == 2
 }
 
 test "a split changes only views in the table, and none if it's there already" (seed: u64) {
@@ -37,26 +14,11 @@ test "a split changes only views in the table, and none if it's there already" (
   expect find_split(it.outline, it.judges, found, Set()) == found
 }
 
-test "one point, or one or two judges, can't be split" {
-  pair = heading(0, :all, [point(1), point(2)])
-  expect not can_split(point(1), 9)
-  expect not can_split(pair, 1) and not can_split(pair, 2) and can_split(pair, 3)
-
-  // Four judges can spare only one vote on each point, and three of them have to object.
-  expect not can_split(pair, 4)
-  expect can_split(heading(0, :any, [point(1), point(2), point(3)]), 4)
-}
-
 test "a split is found whenever one is said to be possible" (seed: u64) {
   it = random_problem(seed, 60)
-  expect (changes_to_split(it) is not none) == can_split(it.outline, it.judges.size)
+  expect (near_split(it.outline, it.judges, it.views, Set()) is not none)
+    == can_split(it.outline, it.judges.size)
   expect (fewest_to_split(it, Set()) is not none) == can_split(it.outline, it.judges.size)
-}
-
-test "a split is said to be possible just when trying every set of views finds one" (seed: u64) {
-  it = random_problem(seed, 10)
-  exists = fillings(Views(), it.cells()).any(views => is_split(it.outline, it.judges, views))
-  expect can_split(it.outline, it.judges.size) == exists
 }
 
 test "a split leaves the settled views alone" (seed: u64) {

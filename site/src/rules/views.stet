@@ -52,3 +52,19 @@ pub fn newly_held(before: Views, after: Views) -> List<Cell> {
 pub spec fn distance(before: Views, after: Views) -> Int {
   after.keys().count(cell => after.get(cell) != before.get(cell))
 }
+
+// What a search for a split may do. No settled view moves, and nor is anyone's view taken away, so
+// `newly_held` has all the changes.
+pub spec fn is_allowed(settled: Settled, before: Views, after: Views) -> Bool {
+  keeps_settled(settled, before, after) and every cell: Cell {
+    if before.has(cell) { after.has(cell) }
+  }
+}
+
+pub fn move_unsettled(edit views: Views, cells: [Cell], side: Side, settled: Settled) {
+  claim is_allowed(settled, old views, views)
+
+  for cell in cells {
+    if not settled.has(cell) { views[cell] = side }
+  }
+}

@@ -5,7 +5,8 @@ import widgets/toasts
 import ../desk
 import ../rules/appeal { Appeal }
 import ../rules/outline { Line }
-import ../rules/split { can_split, find_split, is_ruled_out }
+import ../rules/split { find_split, is_ruled_out }
+import ../rules/split_room { can_split }
 import ../rules/suggestion { Suggestion, Way, suggestions }
 import ../rules/tally { Method }
 import ../rules/views { Cell, Side, newly_held }

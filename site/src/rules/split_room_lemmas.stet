@@ -1,4 +1,4 @@
-part of split
+part of split_room
 
 // Why a short line of reasoning leaves no room for a split.
 
