@@ -1,6 +1,6 @@
 .reversals { display: flex; flex-wrap: wrap; gap: 0.6rem; }
 .reversals > h2 { width: 100%; }
-.reversals > article { flex: 1 1 17rem; min-width: 0; }
+.reversals > :global(article) { flex: 1 1 17rem; min-width: 0; }
 
 .suggestion { display: flex; flex-direction: column; gap: 0.5rem; padding: 0.8rem 0.9rem; overflow-wrap: anywhere; transition: border-color 0.15s; }
 .suggestion:hover, .suggestion:focus-within { border-color: var(--gold); }
@@ -12,10 +12,7 @@ footer { display: flex; gap: 0.5rem; justify-content: space-between; align-items
 footer button { flex: none; }
 small { color: var(--muted-foreground); }
 
-.split-offer { display: grid; gap: 0.6rem; align-content: center; padding: 0.8rem 0.9rem; border-radius: 12px; background: var(--gold-soft); }
-.split-offer p { margin: 0; font: italic 1rem/1.3 var(--font-heading); }
-
 @media print {
-  button, .split-offer { display: none; }
+  button { display: none; }
   .reversals, .suggestion { break-inside: avoid; }
 }

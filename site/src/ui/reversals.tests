@@ -88,17 +88,6 @@ test "several changes are listed judge by judge" {
   ]
 }
 
-test "counts that agree can be split" {
-  tab = open_tab("/")
-  expect not tab.is_visible("Split the counts")
-  enter_views(tab, view_of(3, 4), "y")
-  expect winners(tab) == ["Okafor wins", "Okafor wins"]
-  tab.click("Split the counts")
-  expect winners(tab) == ["Harbor Ferries wins", "Okafor wins"]
-  expect tab.is_visible("Changed 1 view to split the counts.")
-    and tab.count(css(".view.changed")) == 1
-}
-
 test "a suggestion warns when it would split the counts, or leave the other one open" {
   tab = open_appeal("Vance")
   expect tab.texts(css(".to-by_judge small")) == ["The counts would then split."]
@@ -126,8 +115,6 @@ test "a card says when the settled views keep its side from the count, and has n
   tab.click("Apply for Lindqvist, issue by issue")
   expect tab.attribute(css(".view.changed"), "id") == "view-1-2"
 }
-
-fn offer(tab: BrowserTab) -> List<Text> { tab.texts(css(".split-offer")) }
 
 fn another_way(tab: BrowserTab, card: Str) { tab.click(css("{card} .ways button")) }
 
@@ -206,7 +193,7 @@ test "a settled undecided view is in no way, and the line on the counts follows 
   enter_views(tab, view_of(2, 3), "u")
   tab.press_in(view_of(2, 3), "s")
   expect winners(tab) == ["No winner", "Marsh wins"]
-  expect offer(tab) == ["The settled views leave no split."]
+  expect tab.texts(css(".split-offer")) == ["The settled views leave no split."]
   expect way_shown(tab, ".to-by_judge.for-yes") == "Haddad yes on 1"
   expect tab.count(css(".to-by_judge.for-yes .ways")) == 0
 
@@ -269,45 +256,4 @@ test "nine undecided judges on 99 points have many ways, until five of them are 
     "The settled views keep Appellant from the count by issue",
     "The settled views keep Respondent from the count by issue",
   ]
-}
-
-test "a split leaves a conceded point alone" {
-  tab = open_appeal("Vance")
-  tab.click("Settle every view on 1 Vance has standing to challenge it")
-  conceded = tab.texts(css(".view.settled"))
-  tab.click("Split the counts")
-  expect tab.is_visible("The counts split") and tab.texts(css(".view.settled")) == conceded
-}
-
-test "on a large bench, a search that finds no split changes nothing and says only that" {
-  tab = open_appeal("Vance")
-  for name in ["Ito", "Joshi", "Kerr", "Lund", "Moss"] { settle_judge(tab, name) }
-  before = tab.texts(css(".view"))
-  tab.click("Split the counts")
-  expect tab.is_visible("No split was found.") and tab.texts(css(".view")) == before
-  tab.click("Undo")
-  expect tab.count(css(".view.settled")) == 16
-}
-
-test "a small appeal is split by the fewest unsettled views, or the page says that none would" {
-  tab = open_appeal("Marsh")
-  enter_views(tab, view_of(1, 2), "ynynnn")
-  tab.click("Split the counts")
-  expect tab.is_visible("The counts split") and tab.count(css(".view.changed")) == 2
-  tab.click("Undo")
-
-  settle_judge(tab, "Ferro")
-  tab.click("Split the counts")
-  expect tab.texts(css(".view")) == ["Yes", "Yes", "No", "No", "Yes", "Yes"]
-  for _ in 0..2 { tab.click("Undo") }
-
-  settle_judge(tab, "Haddad")
-  expect offer(tab) == ["The settled views leave no split."]
-}
-
-test "the settled views aren't blamed where no views could split the counts" {
-  tab = open_appeal("Marsh")
-  settle_judge(tab, "Ferro")
-  for button in ["Parties and judges", "Remove Gill", "Views and counts"] { tab.click(button) }
-  expect offer(tab) == ["No views can split the counts here. That takes at least three judges."]
 }
