@@ -41,7 +41,7 @@ def differ(one, other):
     return sum(contrast(a, b) >= 3 for rows in zip(one, other) for a, b in zip(*rows)) >= 20
 
 
-def marked_by_pointing(tab):
+def shown_by_pointing(tab):
     tab.hover("h1")
     before = pictures(tab, ".view", margin=3)
     tab.hover(".suggestion h3")
@@ -49,11 +49,11 @@ def marked_by_pointing(tab):
     return [id for id, *pair in zip(ids, before, pictures(tab, ".view", margin=3)) if differ(*pair)]
 
 
-def expect_suggestion_marked(tab):
+def expect_suggestion_shown(tab):
     # The first suggestion is Castillo's view of 2.1.
-    assert marked_by_pointing(tab) == ["view-3-4"], "the suggestion isn't marked"
+    assert shown_by_pointing(tab) == ["view-3-4"], "the suggestion isn't shown"
     tab.click("[aria-label='Settle every view of Abara']")
-    assert marked_by_pointing(tab) == ["view-3-4"], "it isn't marked beside settled views"
+    assert shown_by_pointing(tab) == ["view-3-4"], "it isn't shown beside settled views"
 
 
 def expect_shapes_filled(tab):
@@ -79,7 +79,7 @@ def expect_legible(tab, selector, inset=0):
 def expect_states_differ(tab):
     """Every mix of marks that one view can have looks unlike every other."""
     tab.call("Input.dispatchKeyEvent", type="keyDown", key="Shift")
-    mixes = ["", "marked", "settled", "changed", "marked changed"]
+    mixes = ["", "pointed-at", "settled", "changed", "pointed-at changed"]
     for view in ["#view-2-4", "#view-3-4", "#view-3-9"]:
         looks, plain = {}, tab.evaluate(f"document.querySelector('{view}').className")
         for mix, step in itertools.product(mixes, ["focus", "blur"]):
@@ -99,7 +99,7 @@ def expect_pressed_buttons_legible(tab):
     expect_legible(tab, "[role=treeitem][aria-selected=true] :is(.needs, .heading, .heading > span)")
 
 
-CHECKS = [expect_suggestion_marked, expect_shapes_filled, expect_states_differ, expect_pressed_buttons_legible]
+CHECKS = [expect_suggestion_shown, expect_shapes_filled, expect_states_differ, expect_pressed_buttons_legible]
 faults = []
 with Chromium() as browser:
     for theme, check in itertools.product(["light", "dark"], CHECKS):

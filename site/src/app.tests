@@ -98,7 +98,7 @@ fn party(side: Side) -> Str {
   if side == :yes { "Ames" } else { "Rao" }
 }
 
-fn marked(side: Side?, neither: Str) -> Str {
+fn word_for(side: Side?, neither: Str) -> Str {
   if side is none { neither } else if side == :yes { "Yes" } else { "No" }
 }
 
@@ -111,7 +111,7 @@ fn expect_table(tab: BrowserTab, appeal: Appeal) {
   issues = (lines[1..] + lines[..1]).filter_map(line => copy appeal.outline.find(line.id))
   expect tab.texts(css(".tally :is(.view, .finding)"))
     == issues.flat_map(issue => judges.map(judge => {
-      "{marked(tally.conclusion(issue, judge, views), if issue.is_point() { "?" } else { "Open" })}"
+      "{word_for(tally.conclusion(issue, judge, views), if issue.is_point() { "?" } else { "Open" })}"
     }))
 
   expect tab.texts(css(".tally .result")) == issues.flat_map(issue => Method.all.map(method => {
@@ -123,7 +123,7 @@ fn expect_table(tab: BrowserTab, appeal: Appeal) {
       "{conclusions.count(side => side == :yes)}–{conclusions.count(side => side == :no)}"
     }
 
-    "{marked(tally.winner(method, issue, judges, views), "Open")} {figures}"
+    "{word_for(tally.winner(method, issue, judges, views), "Open")} {figures}"
   }))
 }
 
@@ -182,7 +182,7 @@ test "on any appeal, the page shows the rules' answers and each Apply keeps its 
   }
 }
 
-test "whatever is settled, each card marks and applies the way that it shows" {
+test "whatever is settled, each card points at and applies the way that it shows" {
   set_time_limit(480s)
   for seed in 0..12 {
     appeal = random_appeal(seed, settles: true)
@@ -198,7 +198,7 @@ test "whatever is settled, each card marks and applies the way that it shows" {
       place = min(2, offer.ways.size - 1)
       for _ in 0..place { tab.click(css("{card} .ways button")) }
       tab.focus(css("{card} footer button"))
-      expect_views_with(tab, "marked", offer.ways[place].changes)
+      expect_views_with(tab, "pointed-at", offer.ways[place].changes)
       tab.press("enter")
       expect winners(tab)[Int(offer.method)] == "{party(offer.side)} wins"
       expect_views_with(tab, "changed", offer.ways[place].changes)

@@ -9,18 +9,26 @@ import ../rules/views { Cell, Side }
 import ../wording
 import ./split_offer { SplitOffer }
 
-// The suggestion that has the pointer or the focus, whose views the table marks.
-var pointed_at: (Method, Int)? = none
+// A card is known by its count and its position among that count's cards, and not by its side. A
+// change can turn it to the other side while it has the pointer or the focus, and it keeps them.
+data CardId { method: Method, position: Int }
+data Card { key id: CardId, suggestion: Suggestion }
 
-live by_judge = suggestions(desk.appeal, :by_judge)
-live by_issue = suggestions(desk.appeal, :by_issue)
+live cards = Method.all.flat_map(method => cards_for(desk.appeal, method))
 
-fn offered(method: Method) -> List<Suggestion> {
-  if method == :by_judge { @by_judge } else { @by_issue }
+fn cards_for(appeal: Appeal, method: Method) -> List<Card> {
+  offered = suggestions(appeal, method)
+  List.filled_by(offered.size, position => Card {
+    id: CardId { method, position },
+    suggestion: offered[position],
+  })
 }
 
+// The card that has the pointer or the focus.
+var pointed_at: CardId? = none
+
 // How often "Another way" has been pressed on each card since the appeal last changed.
-var presses = Map<(Method, Side), Int>()
+var presses = Map<CardId, Int>()
 
 task return_to_first_ways {
   restart on desk.open_id, desk.appeal
@@ -29,42 +37,43 @@ task return_to_first_ways {
 }
 
 // The place of the way that a card shows, unless it has none.
-fn shown(suggestion: Suggestion) -> Int? {
-  if suggestion.ways.is_empty() { return none }
-  (@presses.get((suggestion.method, suggestion.side)) else 0) % suggestion.ways.size
+fn shown(card: Card) -> Int? {
+  if card.suggestion.ways.is_empty() { return none }
+  (@presses.get(card.id) else 0) % card.suggestion.ways.size
 }
 
-pub live marked: List<Cell> = pointed_changes() else []
+// The views that the card being pointed at would change, which the table rings.
+pub live pointed_views: List<Cell> = pointed_changes() else []
 
 fn pointed_changes() -> List<Cell>? {
-  (method, at) = try @pointed_at
-  suggestion = try offered(method).get(at)
-  suggestion.ways[try shown(suggestion)].changes
+  id = try @pointed_at
+  card = try @cards.first_where(each => each.id == id)
+  card.suggestion.ways[try shown(card)].changes
 }
 
 pub view Reversals() {
   <section class="reversals" aria-labelledby="reversals-title">
     <h2 id="reversals-title" class="eyebrow">"The fewest changed views"</h2>
-    for method in Method.all {
-      for at, each in offered(method) key at { <Card suggestion={each} at={at}/> }
-    }
+    for card in @cards { <SuggestionCard card={card}/> }
     if not desk.appeal.is_split() { <SplitOffer/> }
   </section>
 }
 
-view Card(suggestion: Suggestion, at: Int) {
-  live method = suggestion.method
-  live party = wording.party(desk.appeal, suggestion.side)
+view SuggestionCard(card: Card) {
+  live method = card.suggestion.method
+  live party = wording.party(desk.appeal, card.suggestion.side)
   live purpose = "{@party}, {wording.method_name(@method).lower_ascii()}"
+
+  suggestion = card.suggestion
 
   <article
     class="suggestion sheet {wording.tone(suggestion.side)} to-{@method.name}"
-    on.pointerenter={@pointed_at = (@method, at)}
+    on.pointerenter={@pointed_at = card.id}
     on.pointerleave={@pointed_at = none}
-    on.focusin={@pointed_at = (@method, at)}
+    on.focusin={@pointed_at = card.id}
     on.focusout={@pointed_at = none}
   >
-    if shown(suggestion) is some(place) {
+    if shown(card) is some(place) {
       way = suggestion.ways[place]
       <h3>
         <b class="toned">{way.changes.size.with_noun("view", "views")}</b>
@@ -79,7 +88,7 @@ view Card(suggestion: Suggestion, at: Int) {
           <button
             class="ghost small"
             aria-label="Another way for {@purpose}"
-            on.click={step(suggestion, at)}
+            on.click={show_another_way(card.id)}
           >
             "Another way"<Icon name={icons.chevron_right}/>
           </button>
@@ -138,9 +147,9 @@ fn afterward(applied: Appeal) -> Str {
   "The counts would then agree."
 }
 
-fn step(suggestion: Suggestion, at: Int) {
-  @presses.get_or_insert((suggestion.method, suggestion.side), 0) += 1
-  @pointed_at = (suggestion.method, at)
+fn show_another_way(id: CardId) {
+  @presses.get_or_insert(id, 0) += 1
+  @pointed_at = id
 }
 
 fn apply(way: Way) {

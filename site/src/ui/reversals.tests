@@ -8,11 +8,11 @@ import ../rules/outline { Issue }
 
 with test_tabs
 
-fn cards(tab: BrowserTab) -> List<Text> { tab.texts(css(".suggestion :is(h3, li, small)")) }
+fn card_lines(tab: BrowserTab) -> List<Text> { tab.texts(css(".suggestion :is(h3, li, small)")) }
 
 test "each count has its fewest changes, and says what would follow" {
   tab = open_tab("/")
-  expect cards(tab) == [
+  expect card_lines(tab) == [
     "1 view would give Okafor the count by judge",
     "Castillo moves to yes on 2.1, “The gangway was too dimly lit”",
     "The counts would then agree.",
@@ -22,7 +22,7 @@ test "each count has its fewest changes, and says what would follow" {
   ]
 }
 
-test "applying a suggestion reverses its count, and marks the view that changed" {
+test "applying a suggestion reverses its count, and highlights the view that changed" {
   tab = open_tab("/")
   tab.click("Apply for Okafor, judge by judge")
   expect winners(tab) == ["Okafor wins", "Okafor wins"]
@@ -39,21 +39,21 @@ test "a double click applies a suggestion once" {
   expect winners(tab) == ["Okafor wins", "Okafor wins"]
 }
 
-test "pointing at a suggestion marks its views in the table" {
+test "pointing at a suggestion rings its views in the table" {
   tab = open_tab("/")
   tab.hover(css(".to-by_issue"))
-  expect tab.attribute(css(".view.marked"), "id") == "view-1-4"
+  expect tab.attribute(css(".view.pointed-at"), "id") == "view-1-4"
   tab.hover(css("h1"))
-  expect tab.count(css(".view.marked")) == 0
+  expect tab.count(css(".view.pointed-at")) == 0
 }
 
-test "each of an open count's two suggestions marks its own views" {
+test "each of an open count's two suggestions points at its own views" {
   tab = open_tab("/")
   enter_views(tab, view_of(3, 4), "u")
   tab.focus("Apply for Okafor, judge by judge")
-  expect tab.attribute(css(".view.marked"), "id") == "view-3-4"
+  expect tab.attribute(css(".view.pointed-at"), "id") == "view-3-4"
   tab.focus("Apply for Harbor Ferries, judge by judge")
-  expect tab.attribute(css(".view.marked"), "id") == "view-1-2"
+  expect tab.attribute(css(".view.pointed-at"), "id") == "view-1-2"
 }
 
 test "a card that turns to the other side keeps the focus, and points at its new views" {
@@ -63,7 +63,7 @@ test "a card that turns to the other side keeps the focus, and points at its new
   tab.focus("Apply for Harbor Ferries, judge by judge")
   tab.press("ctrl+z")
   expect tab.is_focused("Apply for Okafor, judge by judge")
-  expect tab.attribute(css(".view.marked"), "id") == "view-3-4"
+  expect tab.attribute(css(".view.pointed-at"), "id") == "view-3-4"
 }
 
 test "an open count has a suggestion for each side, and Apply gives it a winner" {
@@ -99,7 +99,7 @@ test "a suggestion warns when it would split the counts, or leave the other one 
   expect winners(tab) == ["No winner", "Marsh wins"]
 
   // With Haddad undecided on it, Ferro's change would leave the first point at 1–1.
-  expect cards(tab)[3..6] == [
+  expect card_lines(tab)[3..6] == [
     "1 view would give Lindqvist the count by judge",
     "Ferro moves to no on 1, “Their emails formed a contract”",
     "The other count would be open.",
@@ -150,7 +150,7 @@ test "Another way goes round the equally small sets, and Apply takes the one tha
   for _ in 0..5 { tab.click("Another way for Harbor Ferries, issue by issue") }
   expect counters(tab) == ["Way 1 of 2", "Way 6 of 6"]
   expect way_shown(tab, ".to-by_issue") == "Dunne no on 3.2"
-  expect tab.attribute(css(".view.marked"), "id") == "view-4-8"
+  expect tab.attribute(css(".view.pointed-at"), "id") == "view-4-8"
   tab.click("Apply for Harbor Ferries, issue by issue")
   expect tab.attribute(css(".view.changed"), "id") == "view-4-8"
   expect winners(tab) == ["Harbor Ferries wins", "Harbor Ferries wins"]

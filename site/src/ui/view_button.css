@@ -16,7 +16,7 @@
 .view:hover { border-color: var(--tone); }
 .view.for-neither { border-style: dashed; background: none; }
 .view.settled { border: 3px double var(--tone); cursor: default; }
-.view.marked { box-shadow: 0 0 0 2px var(--sheet), 0 0 0 4px var(--gold); }
+.view.pointed-at { box-shadow: 0 0 0 2px var(--sheet), 0 0 0 4px var(--gold); }
 
 .view.changed { position: relative; }
 .view.changed::after { content: ""; position: absolute; inset: -4px -4px auto auto; width: 11px; height: 11px; border: 2px solid var(--sheet); border-radius: 50%; background: var(--gold); }
@@ -39,8 +39,8 @@
   .view.settled + .view-lock { position: absolute; inset: -6px -1px auto auto; display: grid; width: 0.85rem; height: 0.85rem; background: var(--sheet); }
 }
 
-/* A contrast theme takes away shadows and fills, so a marked view is drawn in reverse. */
+/* A contrast theme takes away shadows and fills, so a pointed-at view is drawn in reverse. */
 @media (forced-colors: active) {
-  .view.marked { forced-color-adjust: none; border-color: ButtonText; outline-color: Highlight; background: ButtonText; box-shadow: none; color: ButtonFace; }
+  .view.pointed-at { forced-color-adjust: none; border-color: ButtonText; outline-color: Highlight; background: ButtonText; box-shadow: none; color: ButtonFace; }
   .view.changed::after { inset: -5px -5px auto auto; width: 13px; height: 13px; border-color: Canvas; background: CanvasText; }
 }

@@ -15,7 +15,7 @@ pub view ViewButton(cell: Cell, label: Str) {
       id="view-{cell.judge}-{cell.point}"
       class="view {wording.tone(@side)}"
       class.settled={@is_settled}
-      class.marked={reversals.marked.has(cell)}
+      class.pointed-at={reversals.pointed_views.has(cell)}
       class.changed={desk.just_changed.has(cell)}
       aria-label="{@name}: {wording.view_name(@side)}{if @is_settled { ", settled" } else { "" }}"
       on.click={desk.set_view(cell, next_view(@side))}
