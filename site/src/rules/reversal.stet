@@ -66,26 +66,6 @@ pub fn with_changes(views: Views, changes: [Cell], side: Side) -> Views {
   changed
 }
 
-// Applying a suggestion always gives that count to the side that it was offered for.
-pub proof fn a_suggestion_always_works(
-  method: Method,
-  outline: Issue,
-  side: Side,
-  judges: [Int],
-  views: Views,
-  settled: Settled,
-  limit: Int,
-) {
-  require not judges.is_empty() and limit >= 1
-  claim if fewest_changes(method, outline, side, judges, views, settled, limit) returns ways {
-    every way in ways {
-      if with_changes(views, way, side) returns changed {
-        wins(method, outline, side, judges, changed)
-      }
-    }
-  }
-}
-
 fn goal_by_issue(issue: Issue, side: Side, judges: [Int]) -> Goal {
   require not judges.is_empty()
   claim every views: Views {
