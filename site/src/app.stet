@@ -90,7 +90,7 @@ view Brief() {
 }
 
 view Counting() {
-  <div class="counting" class.large-bench={desk.judges.size > 6}>
+  <div class="counting" class.large-bench={tally_table.has_large_bench}>
     <div><TallyTable/></div>
     <div class="beside"><Reversals/></div>
     <LawReport/>

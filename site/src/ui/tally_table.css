@@ -82,9 +82,8 @@
   .result { display: block; padding-inline: 0.3rem; white-space: normal; }
   .result b { display: block; }
 
-  /* With seven judges or more, a column is too narrow for most names, so they run up it. A
-     long one wraps instead, since a head that takes a quarter of the sheet isn't repeated. */
+  /* tally_table.stet says which names are long, and which run sideways. */
   .judge-name.long { display: block; line-height: 1.1; }
-  .tally :global(tr:has(th:nth-child(10))) .judge-name:not(.long) { display: inline-block; writing-mode: sideways-lr; white-space: nowrap; }
+  .judge-name.sideways { display: inline-block; writing-mode: sideways-lr; white-space: nowrap; }
   .how-to, .under-table button { display: none; }
 }

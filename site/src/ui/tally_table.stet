@@ -14,8 +14,21 @@ import ./join_menu { JoinMenu }
 import ./lock { Lock }
 import ./view_button { ViewButton }
 
+// A large bench's table needs the window's whole width. On paper, its columns are too narrow for
+// most names, so they run sideways up them.
+const min_large_bench = 7
+pub live has_large_bench = desk.judges.size >= min_large_bench
+
+// A longer name wraps instead. Sideways, it would make the table's head so tall that the browser
+// wouldn't repeat it, which happens when it takes a quarter of the sheet.
+const max_sideways_letters = 28
+
+// A copy of a Line. data_table's rows have to be `fields.Fields`, which only a type's own module
+// can say. Line's module defines the saved outline, and is kept clear of what only the page needs.
 data Row { id: Int, number: Text, depth: Int, title: Text }
 Row is fields.Fields
+
+type Column = issues | judge(Int) | count(Method)
 
 pub view TallyTable() {
   // The whole appeal goes last, where a sum would.
@@ -26,22 +39,23 @@ pub view TallyTable() {
     title: line.title,
   })
 
-  live columns = [data_table.column("title", "Issue", sortable: false, cell_class: "wrap")].list()
-    + desk.judges.map(
-      judge => drawn_column("{judge}", wording.judge_name(desk.appeal, judge), "judge")
-    )
-    + Method.all.map(method => drawn_column(method.name, wording.method_name(method), "count"))
-  live table = data_table.table(@rows, row => "{row.id}", @columns, Query { page_size: max_issues })
+  // data_table gives a header or a cell only its column's field name, so each is looked up by that.
+  live columns = columns_by_field(desk.judges)
+  live declared = @columns.map((field, column) => declare(field, column))
+  live table =
+    data_table.table(@rows, row => "{row.id}", @declared, Query { page_size: max_issues })
 
   <data_table.Table table={@table} label="Views and counts" cards={false} class="tally pin-first">
-    view header(index, column) {
-      if column.field.to_int() is some(judge) {
-        <JudgeHeader judge={judge} name={column.label}/>
+    view header(index, each) {
+      if @columns.get(each.field) is some(:judge(judge)) {
+        <JudgeHeader judge={judge} name={each.label}/>
       } else {
-        <data_table.Header table={@table} index={index} column={column}/>
+        <data_table.Header table={@table} index={index} column={each}/>
       }
     }
-    view cell(row, field) { <TallyCell row={row} field={field}/> }
+    view cell(row, field) {
+      if @columns.get(field) is some(column) { <TallyCell row={row} column={column}/> }
+    }
   </data_table.Table>
   <div class="under-table">
     <p class="hint">
@@ -63,25 +77,49 @@ pub view TallyTable() {
   </div>
 }
 
-view JudgeHeader(judge: Int, name: Str) {
-  <th scope="col" class="judge" aria-label={name}>
-    <span class="judge-name" class.long={name.char_count() > 28}>{name}</span>
-    <Lock cells={settling.views_of_judge(desk.appeal, judge)} label="every view of {name}"/>
-    if desk.judges.size > 1 { <JoinMenu judge={judge} name={name}/> }
-  </th>
+fn columns_by_field(judges: [Int]) -> Map<Text, Column> {
+  var columns = Map<Text, Column>()
+  columns["title"] = :issues
+  for judge in judges { columns["{judge}"] = :judge(judge) }
+  for method in Method.all { columns[method.name] = :count(method) }
+  columns
+}
+
+// Only the first column is a field of a Row. The others have no data, and are just drawn.
+fn declare(field: Str, column: Column) -> data_table.Column {
+  match column {
+    :issues => data_table.column(field, "Issue", sortable: false, cell_class: "wrap")
+    :judge(judge) => drawn_column(field, wording.judge_name(desk.appeal, judge), "judge")
+    :count(method) => drawn_column(field, wording.method_name(method), "count")
+  }
 }
 
 fn drawn_column(field: Str, label: Str, cell_class: HtmlName) -> data_table.Column {
   data_table.column(field, label, sortable: false, cell_class: cell_class, has_data: false)
 }
 
-view TallyCell(row: Row, field: Str) {
+view JudgeHeader(judge: Int, name: Str) {
+  live is_long = name.char_count() > max_sideways_letters
+
+  <th scope="col" class="judge" aria-label={name}>
+    <span
+      class="judge-name"
+      class.long={@is_long}
+      class.sideways={@has_large_bench and not @is_long}
+    >
+      {name}
+    </span>
+    <Lock cells={settling.views_of_judge(desk.appeal, judge)} label="every view of {name}"/>
+    if desk.judges.size > 1 { <JoinMenu judge={judge} name={name}/> }
+  </th>
+}
+
+view TallyCell(row: Row, column: Column) {
   issue = desk.appeal.outline.find(row.id) else return
 
-  if Method.from_name(field) is some(method) {
-    <Count issue={issue} method={method}/>
-  } else if field.to_int() is some(judge) {
-    if issue.is_point() {
+  match column {
+    :issues => <IssueLabel row={row} issue={issue}/>
+    :judge(judge) => if issue.is_point() {
       <ViewButton
         cell={Cell { judge, point: row.id }}
         label={wording.cited(row.number, row.title)}
@@ -89,8 +127,7 @@ view TallyCell(row: Row, field: Str) {
     } else {
       <Finding side={tally.conclusion(issue, judge, desk.appeal.views)}/>
     }
-  } else {
-    <IssueLabel row={row} issue={issue}/>
+    :count(method) => <Count issue={issue} method={method}/>
   }
 }
 
