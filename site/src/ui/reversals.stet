@@ -14,14 +14,19 @@ import ./split_offer { SplitOffer }
 data CardId { method: Method, position: Int }
 data Card { key id: CardId, suggestion: Suggestion }
 
-live cards = Method.all.flat_map(method => cards_for(desk.appeal, method))
+live cards = cards_for(desk.appeal)
 
-fn cards_for(appeal: Appeal, method: Method) -> List<Card> {
-  offered = suggestions(appeal, method)
-  List.filled_by(offered.size, position => Card {
-    id: CardId { method, position },
-    suggestion: offered[position],
-  })
+// The suggestions are taken and not copied, since each of their ways holds a whole appeal.
+fn cards_for(appeal: Appeal) -> List<Card> {
+  var made = List<Card>()
+  for method in Method.all {
+    offered = suggestions(appeal, method)
+    for position, suggestion in take offered {
+      made.push(Card { id: CardId { method, position }, suggestion })
+    }
+  }
+
+  made
 }
 
 // The card that has the pointer or the focus.
@@ -64,26 +69,24 @@ view SuggestionCard(card: Card) {
   live party = wording.party(desk.appeal, card.suggestion.side)
   live purpose = "{@party}, {wording.method_name(@method).lower_ascii()}"
 
-  suggestion = card.suggestion
-
   <article
-    class="suggestion sheet {wording.tone(suggestion.side)} to-{@method.name}"
+    class="suggestion sheet {wording.tone(card.suggestion.side)} to-{@method.name}"
     on.pointerenter={@pointed_at = card.id}
     on.pointerleave={@pointed_at = none}
     on.focusin={@pointed_at = card.id}
     on.focusout={@pointed_at = none}
   >
     if shown(card) is some(place) {
-      way = suggestion.ways[place]
+      way = card.suggestion.ways[place]
       <h3>
         <b class="toned">{way.changes.size.with_noun("view", "views")}</b>
         " would give " <b class="toned">{@party}</b> " the {wording.count_name(@method)}"
       </h3>
       // It's above the changes, so that it stays under the pointer however long they are.
-      if suggestion.ways.size > 1 {
+      if card.suggestion.ways.size > 1 {
         <div class="ways">
           <span aria-live="polite">
-            "Way {place + 1} of {suggestion.ways.size}{if suggestion.has_more_ways { "+" } else { "" }}"
+            "Way {place + 1} of {card.suggestion.ways.size}{if card.suggestion.has_more_ways { "+" } else { "" }}"
           </span>
           <button
             class="ghost small"
@@ -94,7 +97,7 @@ view SuggestionCard(card: Card) {
           </button>
         </div>
       }
-      <Changes way={way} side={suggestion.side}/>
+      <Changes way={way} side={card.suggestion.side}/>
       <footer>
         <small>{afterward(way.applied)}</small>
         // Applying turns the card around, so the second click of a double click would undo the
